@@ -4,6 +4,13 @@ import ./substance { Compound, Essence, Substance }
 pub type Dye = red | yellow | blue
 pub type Reaction = fizz | turn(Dye) | make(Compound)
 
+// Every reaction, in the order that the book prints them.
+pub const headings: List<Reaction> = [
+  :turn(:red), :turn(:yellow), :turn(:blue), :fizz, :make(:pearl), :make(:quartz), :make(:star),
+]
+
+claim every reaction: Reaction { headings.has(reaction) }
+
 const substance_count = 11
 
 // A table of reactions that hasn't been checked, and so can't be played with.
