@@ -1,3 +1,5 @@
+import json { Json }
+
 // The first eight substances are the essences, which are in the bottles and all look like water.
 // The last three are compounds, which only a reaction can make, and which are known by sight.
 pub table Substance | title: Str | is_compound: Bool {
@@ -13,6 +15,8 @@ pub table Substance | title: Str | is_compound: Bool {
   quartz            | "Quartz"   | true
   star              | "Star"     | true
 }
+
+pub Substance is Json
 
 pub type Essence = Substance where not it.is_compound
 pub type Compound = Substance where it.is_compound

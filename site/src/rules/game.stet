@@ -1,0 +1,77 @@
+// All that the player has done in one night, and the moves that change it.
+import json { Json }
+import ./channel { Groove, most_grooves }
+import ./night { Bottle, bottle_count }
+import ./notes { Labels, Mark, Notes }
+import ./panes { Dish, Pane, dish_count, pane_of }
+import ./substance { Essence }
+
+// The bottle that's been dotted at the top of each of a channel's grooves, if any.
+pub type Dots = [Bottle?; most_grooves]
+
+const no_dots: Dots = [none; most_grooves]
+
+pub type Move =
+  | dot(dish: Dish, groove: Groove, bottle: Bottle?)
+  | wipe(Pane)
+  | release(Pane)
+  | mark(bottle: Bottle, essence: Essence, mark: Mark)
+  | peel_labels
+  | hand_in
+
+pub type Game {
+  pub readonly dots: [Dots; dish_count],
+  spent: [Bool; 3],
+  pub readonly notes: Notes,
+  pub readonly is_over: Bool = false,
+}
+
+pub Game is Json
+
+pub fn Game.new() -> Game {
+  Game { dots: [no_dots; dish_count], spent: [false; 3], notes: Notes() }
+}
+
+pub fn Game.is_spent(self, pane: Pane) -> Bool { @spent[Int(pane)] }
+pub fn Game.clean_panes(self) -> Int { @spent.count(is_spent => not is_spent) }
+
+// A pane with no dots can't be released, so it can't be wasted by a stray click.
+pub fn Game.can_release(self, pane: Pane) -> Bool {
+  not @is_over and not @is_spent(pane) and pane.dishes().any(dish => @dots[dish] != no_dots)
+}
+
+pub fn Game.can_hand_in(self) -> Bool { @notes.label_count() == bottle_count }
+
+// A move that isn't allowed does nothing.
+pub fn Game.play(edit self, move: Move) {
+  // Once the labels are handed in, nothing changes.
+  claim if old @is_over { self == old self }
+  claim if @is_over and not old @is_over { @notes.labels.all(label => label is not none) }
+
+  // A pane runs once. After that it stays spent, and its dots stay as they were.
+  claim every dish: Dish {
+    if (old self).is_spent(pane_of(dish)) {
+      @is_spent(pane_of(dish)) and @dots[dish] == (old @dots)[dish]
+    }
+  }
+
+  // Only releasing a pane spends it.
+  claim every pane: Pane {
+    @is_spent(pane)
+      == ((old self).is_spent(pane)
+        or (move == Move.release(pane) and (old self).can_release(pane)))
+  }
+
+  if @is_over { return }
+  match move {
+    :dot(dish, groove, bottle) => if not @is_spent(pane_of(dish)) { @dots[dish][groove] = bottle }
+    :wipe(pane) => if not @is_spent(pane) {
+      [left, center, right] = pane.dishes()
+      (@dots[left], @dots[center], @dots[right]) = (no_dots, no_dots, no_dots)
+    }
+    :release(pane) => if @can_release(pane) { @spent[Int(pane)] = true }
+    :mark(bottle, essence, mark) => @notes.set_mark(bottle, essence, mark)
+    :peel_labels => @notes.peel_labels()
+    :hand_in => @is_over = @can_hand_in()
+  }
+}
