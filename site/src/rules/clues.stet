@@ -1,0 +1,84 @@
+// What the dishes say about the bottles. Only `pour` sees the shelf, so nothing that's deduced here
+// can come from a peek at the answer.
+import ./book { Book }
+import ./channel { Cascade, Row, most_grooves }
+import ./drop { Drop, Look }
+import ./game { Dots }
+import ./night { Bottle, Night, bottle_count, bottles }
+import ./notes { Labels, Notes }
+import ./panes { Dish, channels }
+import ./substance { Essence, essences }
+
+// What really happens to these dots.
+pub fn pour(night: Night, dish: Dish, dots: Dots) -> Cascade {
+  run(night.book, dish, dots, bottle => night.shelf.contents[bottle])
+}
+
+fn run(book: Book, dish: Dish, dots: Dots, content_of: fn(Bottle) -> Essence) -> Cascade {
+  var top: Row = [none; most_grooves]
+  for groove, dot in dots {
+    if dot is some(bottle) { top[groove] = Drop { substance: content_of(bottle) } }
+  }
+
+  channels[dish].run(book, top)
+}
+
+// Which bottles were dotted above a dish, and what was found in it.
+pub data Clue { dish: Dish, dots: Dots, look: Look }
+
+// The bottles that went into the dish, once each, from left to right.
+pub fn Clue.bottles(self) -> List<Bottle> { distinct(@dots.filter_map(dot => dot)) }
+
+fn distinct(repeated: [Bottle]) -> List<Bottle> {
+  var found = List<Bottle>()
+  for bottle in repeated {
+    if not found.has(bottle) { found.push(bottle) }
+  }
+
+  found
+}
+
+pub fn Clue.is_covered_by(self, labels: Labels) -> Bool {
+  @dots.all(dot => labels[dot else return true] is not none)
+}
+
+// What would have happened if these labels were true.
+pub fn Clue.imagine(self, book: Book, labels: Labels) -> Cascade {
+  run(book, @dish, @dots, bottle => labels[bottle] else panic("the labels have to cover the clue"))
+}
+
+// A reading gives an essence to each of a clue's bottles, in a way that explains the dish.
+pub fn Clue.readings(self, book: Book, notes: Notes) -> List<Labels> {
+  search(book, [self], @bottles(), notes)
+}
+
+// Every way to label all eight bottles that explains every dish.
+pub fn solutions(book: Book, clues: [Clue]) -> List<Labels> {
+  // Taking the bottles a clue at a time lets each clue rule out labels as early as it can.
+  search(book, clues, distinct(clues.flat_map(clue => clue.bottles()) + bottles), Notes())
+}
+
+fn search(book: Book, clues: [Clue], order: [Bottle], notes: Notes) -> List<Labels> {
+  var found: List<Labels> = [[none; bottle_count]]
+  for bottle in order {
+    choices = essences.filter(essence => notes.allows(bottle, essence))
+    found = found.flat_map(labels => extensions(labels, bottle, choices))
+    for clue in clues {
+      if clue.dots.has(bottle) { found.retain(labels => not clue.refutes(book, labels)) }
+    }
+  }
+
+  found
+}
+
+fn extensions(labels: Labels, bottle: Bottle, choices: [Essence]) -> List<Labels> {
+  choices.filter(essence => not labels.has(essence)).map(essence => {
+    var extended = labels
+    extended[bottle] = essence
+    extended
+  })
+}
+
+fn Clue.refutes(self, book: Book, labels: Labels) -> Bool {
+  @is_covered_by(labels) and @imagine(book, labels).dish() != @look
+}
