@@ -1,0 +1,2 @@
+.picture { position: relative; }
+canvas { position: absolute; inset: 0; width: 100%; height: 100%; }
