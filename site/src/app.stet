@@ -1,10 +1,28 @@
+import widgets/shortcuts
+import ./rules/night { bottles }
+import ./session
 import ./views/casement { Casement }
+import ./views/shelf { Shelf }
+
+const bottle_keys = bottles.map(bottle => shortcuts.Command {
+  id: bottle,
+  label: "Pick up bottle {bottle + 1}",
+  keys: "{bottle + 1}",
+})
 
 view Page() {
-  <div class="workshop dark">
+  var listener = shortcuts.Listener()
+
+  <div
+    class="workshop dark"
+    on.keydown={if @listener.press(event, bottle_keys) is some(bottle) { session.pick_up(bottle) }}
+  >
     <header><h1>"Potions Down the Pane"</h1></header>
     <main>
-      <div class="bench"><Casement/></div>
+      <div class="bench">
+        <Shelf/>
+        <Casement/>
+      </div>
     </main>
   </div>
 }

@@ -40,3 +40,8 @@ pub fn Pane.dishes(self) -> [Dish; channels_per_pane] {
 }
 
 pub fn pane_of(dish: Dish) -> Pane { Pane.all[dish / channels_per_pane] }
+
+// Dishes have Roman numerals, so that they aren't confused with bottles.
+pub fn numeral(dish: Dish) -> Str {
+  ["I", "II", "III", "IV", "V", "VI", "VII", "VIII", "IX"][dish]
+}

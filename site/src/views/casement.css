@@ -1,2 +1,36 @@
 .casement { display: grid; grid-template-columns: repeat(3, minmax(0, 1fr)); }
 .glazing { position: relative; background: #3a2411; }
+.pane { container-type: inline-size; }
+
+.inlet {
+  position: absolute;
+  display: grid;
+  place-content: center;
+  width: 9.5cqw;
+  height: 9.5cqw;
+  min-height: 0;
+  padding: 0;
+  translate: -50% -50%;
+  border: 1.5px dashed #a9bde3;
+  border-radius: 50%;
+  background: #111843;
+  color: #141c42;
+  font-size: 6cqw;
+  font-weight: 700;
+  line-height: 1;
+}
+
+/* The target is much taller than the circle, for fingers. */
+.inlet::before { content: ""; position: absolute; inset: -60% -6% -110%; }
+.inlet:enabled:hover { border: 1.5px solid var(--brass); box-shadow: 0 0 10px #ffc861; }
+.inlet:disabled { opacity: 1; border-color: #46568a; }
+
+.inlet.dotted {
+  border: 1px solid #f2f8ff;
+  background: radial-gradient(circle at 35% 28%, #fff, #c5dcf2 45%, #8aa9d3);
+  animation: dab 0.25s ease-out;
+}
+
+@keyframes dab { from { scale: 1.5; opacity: 0; } }
+
+footer { display: flex; align-items: center; justify-content: center; gap: 0.4rem; min-height: 2.4rem; }

@@ -1,7 +1,8 @@
 // The window, with its three panes.
 import ../paint/glass { Glass }
-import ../paint/layout { course_of, pane_width }
-import ../rules/panes { Pane }
+import ../paint/layout { course_of, dot_y, pane_height, pane_width }
+import ../rules/panes { Dish, Pane, numeral, pane_of }
+import ../session
 import ./picture { Picture }
 
 pub view Casement() {
@@ -21,6 +22,42 @@ view PaneView(pane: Pane) {
   <section class="pane pane-{pane.name}" aria-label="{pane.title} pane">
     <div class="glazing">
       <Picture glass={@glass}/>
+      for dish in pane.dishes() { <Inlets dish={dish}/> }
     </div>
+    <footer><PaneButtons pane={pane}/></footer>
   </section>
+}
+
+// The places at the top of a channel where bottles are dotted.
+view Inlets(dish: Dish) {
+  live course = course_of(dish)
+
+  for groove in 0..@course.channel.width {
+    dot = session.current.dots[dish][groove]
+    content = if dot is some(bottle) { "bottle {bottle + 1}" } else { "empty" }
+    <button
+      class="plain inlet"
+      class.dotted={dot is not none}
+      id="inlet-{dish}-{groove}"
+      aria-label="Groove {groove + 1} above dish {numeral(dish)}: {content}"
+      disabled={session.current.is_over or session.current.is_spent(pane_of(dish))}
+      style.left="{100.0 * @course.dot_x(groove) / pane_width}%"
+      style.top="{100.0 * dot_y / pane_height}%"
+      on.click={session.touch_groove(dish, groove)}
+      on.drop={if session.is_dragging { session.play(:dot(dish, groove, session.held)) }}
+    >
+      if dot is some(bottle) { "{bottle + 1}" }
+    </button>
+  }
+}
+
+view PaneButtons(pane: Pane) {
+  <button
+    class="ghost small"
+    aria-label="Wipe the {pane.name} pane"
+    disabled={not session.current.can_release(pane)}
+    on.click={session.play(:wipe(pane))}
+  >
+    "Wipe"
+  </button>
 }

@@ -1,0 +1,23 @@
+.shelf {
+  --bottle-height: clamp(3.3rem, 9.5dvh, 6.5rem);
+  display: grid;
+  grid-template-columns: repeat(8, minmax(0, 1fr));
+  margin: 0;
+  padding: 0 2% 0.6rem;
+  list-style: none;
+  background: linear-gradient(#b07c40, #6b431f 30%, #3a230f) 0 var(--bottle-height) / 100% 0.8rem no-repeat;
+}
+
+li { display: grid; justify-items: center; margin: 0; }
+.bottle { display: block; width: auto; height: var(--bottle-height); padding: 0; cursor: grab; }
+.bottle:hover, .bottle[aria-pressed="true"] { background: none; }
+svg { display: block; width: auto; height: 100%; overflow: visible; transition: translate 0.2s, filter 0.2s; }
+.body { stroke: #d5e6f7; stroke-width: 1.4; stroke-linejoin: round; }
+.lip { fill: #d5e6f7; }
+.cork { fill: #b98550; transition: transform 0.25s; }
+text { fill: #141c42; font-size: 19px; font-weight: 700; text-anchor: middle; }
+
+.bottle:hover svg { translate: 0 -2px; }
+.bottle[aria-pressed="true"] svg { filter: drop-shadow(0 0 9px #ffc861); translate: 0 -4px; }
+[aria-pressed="true"] .body { stroke: var(--brass); stroke-width: 2.6; }
+[aria-pressed="true"] .cork { transform: translate(24px, -18px) rotate(35deg); }
