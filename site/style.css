@@ -31,7 +31,19 @@ h1 { margin-inline-end: auto; color: var(--brass); font-size: 1.7rem; font-style
 
 main {
   display: grid;
-  grid-template-columns: minmax(0, 2fr) minmax(25rem, 1fr);
+  grid-template-columns: minmax(0, 2fr) minmax(27rem, 1fr);
   gap: 1.5rem;
   margin-top: 0.4rem;
 }
+
+.desk { display: grid; gap: 0.7rem; align-content: start; }
+
+.paper {
+  padding: 0.5rem 0.7rem 0.6rem;
+  border-radius: 4px;
+  background: var(--parchment);
+  box-shadow: inset 0 0 2.5rem #b5873f66, 0 4px 14px #0009;
+  color: var(--ink);
+}
+
+.paper h2 { margin: 0; color: #6e2320; font-size: 1.2rem; font-style: italic; letter-spacing: 0; }

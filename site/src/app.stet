@@ -1,6 +1,7 @@
 import widgets/shortcuts
 import ./rules/night { bottles }
 import ./session
+import ./views/book_page { BookPage }
 import ./views/casement { Casement }
 import ./views/shelf { Shelf }
 
@@ -22,6 +23,9 @@ view Page() {
       <div class="bench">
         <Shelf/>
         <Casement/>
+      </div>
+      <div class="desk">
+        <BookPage/>
       </div>
     </main>
   </div>
