@@ -70,3 +70,8 @@ pub fn Cascade.meeting(self, stage: Stage) -> (Drop, Drop)? {
   junction = try @channel.junctions[stage]
   (try @rows[stage][junction.deep], try @rows[stage][junction.side])
 }
+
+pub fn Cascade.reaction(self, book: Book, stage: Stage) -> Reaction? {
+  (deep, side) = try @meeting(stage)
+  book.reaction(deep.substance, side.substance)
+}
