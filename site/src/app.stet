@@ -3,6 +3,7 @@ import ./rules/night { bottles }
 import ./session
 import ./views/book_page { BookPage }
 import ./views/casement { Casement }
+import ./views/masthead { Masthead }
 import ./views/shelf { Shelf }
 
 const bottle_keys = bottles.map(bottle => shortcuts.Command {
@@ -18,7 +19,7 @@ view Page() {
     class="workshop dark"
     on.keydown={if @listener.press(event, bottle_keys) is some(bottle) { session.pick_up(bottle) }}
   >
-    <header><h1>"Potions Down the Pane"</h1></header>
+    <Masthead/>
     <main>
       <div class="bench">
         <Shelf/>

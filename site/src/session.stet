@@ -1,8 +1,10 @@
 // The night that's being played.
 import ./rules/channel { Groove }
+import ./rules/clues { Clue, pour }
+import ./rules/flow { Flow, Glimpse, Speed }
 import ./rules/game { Game, Move }
 import ./rules/night { Bottle, Night }
-import ./rules/panes { Dish }
+import ./rules/panes { Dish, Pane }
 
 pub live tonight = Night(1)
 pub var current = Game()
@@ -10,6 +12,47 @@ pub var current = Game()
 // The bottle that the next dot comes from.
 pub var held: Bottle = 0
 pub var is_dragging = false
+
+pub var speed = Speed.normal
+var flows = [Flow.finished(); 3]
+
+// What's in a dish is settled when its pane is released, but isn't known until the drops land.
+live landed_panes =
+  Pane.all.filter(pane => @current.is_spent(pane) and @flows[Int(pane)].has_landed())
+
+pub live found = @landed_panes.flat_map(
+  pane => pane.dishes().filter_map(dish => clues.observe(@tonight, dish, @current.dots[dish]))
+)
+
+task run_drops {
+  run while @flows.any(flow => not flow.is_finished())
+
+  var last_frame = await Window.next_frame()
+  loop {
+    now = await Window.next_frame()
+    for edit flow in @flows {
+      flow.advance((now - last_frame).round().to_int_clamped(0, 1000), @speed)
+    }
+
+    last_frame = now
+  }
+}
+
+pub fn glimpses_of(pane: Pane) -> List<Glimpse> {
+  if not @current.is_spent(pane) { return [] }
+  pane.dishes().map(dish => {
+    cascade = pour(@tonight, dish, @current.dots[dish])
+    Glimpse(@tonight.book, cascade, @flows[Int(pane)], not @current.is_over)
+  })
+}
+
+pub fn set_speed(chosen: Speed) { @speed = chosen }
+
+pub fn release(pane: Pane) {
+  if not @current.can_release(pane) { return }
+  @flows[Int(pane)] = Flow()
+  play(:release(pane))
+}
 
 pub fn play(move: Move) { @current.play(move) }
 

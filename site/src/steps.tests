@@ -1,5 +1,5 @@
 // Steps that the page tests share.
-import test_tabs { BrowserTab, css, open_tab }
+import test_tabs { BrowserTab, TestColor, css, open_tab, wait }
 
 // A low frame rate keeps the tests quick.
 pub fn open_game(address: Str = "/") -> BrowserTab {
@@ -15,5 +15,41 @@ pub fn dot(tab: BrowserTab, dish: Int, numbers: [Int]) {
   for groove, number in numbers {
     tab.click("Bottle {number}")
     tab.click(inlet(dish, groove))
+  }
+}
+
+// On the first night, the bottles hold Ash, Fable, Gloam, Echo, Dusk, Brine, Cinder and Hush.
+//   I: Ash and Dusk turn red.
+//   II: Fable turns yellow with Ash, and then blue with Echo.
+//   III: Gloam and Brine make Pearl, which fizzes with Ash and then turns red with Hush.
+pub fn dot_west_pane(tab: BrowserTab) {
+  dot(tab, 0, [1, 5])
+  dot(tab, 1, [1, 2, 4])
+  dot(tab, 2, [8, 1, 6, 3])
+}
+
+pub const west_dishes: List<Text> = ["red liquid", "green liquid", "fizzing red Pearl"]
+
+pub fn release(tab: BrowserTab, pane: Str) {
+  tab.click("Release the {pane} pane")
+  wait(6s)
+}
+
+// The color of a pane's drops at a point, which is in the picture's own units.
+pub fn drop_color(tab: BrowserTab, pane: Str, x: F64, y: F64) -> TestColor {
+  canvas = css(".pane-{pane} canvas.drops")
+  scale = tab.bounding_box(canvas).width / 312.0
+  tab.color_at(canvas, x * scale, y * scale)
+}
+
+pub fn hue(color: TestColor) -> Str {
+  if color.a < 200 { return "nothing" }
+  match (color.r > 150, color.g > 150, color.b > 150) {
+    (true, true, true) => "clear"
+    (true, false, false) => "red"
+    (true, true, false) => "yellow"
+    (false, true, false) => "green"
+    (false, false, true) => "blue"
+    else => "other"
   }
 }

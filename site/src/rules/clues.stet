@@ -26,6 +26,11 @@ fn run(book: Book, dish: Dish, dots: Dots, content_of: fn(Bottle) -> Essence) ->
 // Which bottles were dotted above a dish, and what was found in it.
 pub data Clue { dish: Dish, dots: Dots, look: Look }
 
+// A dish that's left dry is no clue.
+pub fn observe(night: Night, dish: Dish, dots: Dots) -> Clue? {
+  Clue { dish, dots, look: try pour(night, dish, dots).dish() }
+}
+
 // The bottles that went into the dish, once each, from left to right.
 pub fn Clue.bottles(self) -> List<Bottle> { distinct(@dots.filter_map(dot => dot)) }
 

@@ -29,10 +29,6 @@ test "notes narrow the readings" {
   expect red_pair.readings(sample_book(), notes).size == 1
 }
 
-fn clue_from(night: Night, dish: Dish, dots: Dots) -> Clue? {
-  Clue { dish, dots, look: try pour(night, dish, dots).dish() }
-}
-
 fn truth(night: Night) -> Labels {
   var labels: Labels = [none; bottle_count]
   for bottle in bottles { labels[bottle] = night.shelf.contents[bottle] }
@@ -42,7 +38,7 @@ fn truth(night: Night) -> Labels {
 test "the truth is never ruled out" (number: u16, all_dots: [Dots; 9]) {
   night = Night(number)
   var found = List<Clue>()
-  for dish, dots in all_dots { found.push(clue_from(night, dish, dots) else continue) }
+  for dish, dots in all_dots { found.push(observe(night, dish, dots) else continue) }
 
   // Three true labels keep the search small.
   var notes = Notes()
@@ -77,7 +73,7 @@ test "a player who plans each pane can be sure of every label after three" {
     possible = rng.sample(solutions(night.book, found), 60)
     plans = List.filled_by(12, _ => pane.dishes().map(dish => (dish, random_dots(dish, edit rng))))
     best = plans.max_by(plan => outcome_count(night.book, plan, possible)) else panic("it has 12")
-    found.append(best.filter_map(((dish, dots)) => clue_from(night, dish, dots)))
+    found.append(best.filter_map(((dish, dots)) => observe(night, dish, dots)))
   }
 
   expect solutions(night.book, found) == [truth(night)]

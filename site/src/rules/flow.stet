@@ -3,7 +3,7 @@
 import json { Json }
 import ./book { Book, Reaction }
 import ./channel { Cascade, Groove, Stage, stage_count }
-import ./drop { Look }
+import ./drop { Color, Look }
 
 // At normal speed, a tick is half a millisecond.
 pub table Speed | title: Str | ticks_per_ms: Int {
@@ -59,8 +59,12 @@ pub fn Glimpse.new(book: Book, cascade: Cascade, flow: Flow, is_frosted: Bool) -
   Glimpse { cascade, reactions, flow, is_frosted }
 }
 
-pub fn Glimpse.is_wet(self, groove: Groove, leg: Int) -> Bool {
-  leg <= stage_count and @cascade.rows[leg][groove] is not none
+// The color that a drop leaves along one leg of a groove. It's none if no drop goes that way.
+pub fn Glimpse.trail(self, groove: Groove, leg: Int) -> Color? {
+  claim if @is_frosted { result is none or result == Color.clear }
+
+  passing = try @cascade.rows[leg][groove]
+  if @is_frosted { :clear } else { passing.look().color }
 }
 
 pub fn Glimpse.has_meeting(self, stage: Stage) -> Bool { @cascade.meeting(stage) is not none }

@@ -3,6 +3,7 @@ import ../paint/glass { Glass }
 import ../paint/layout { course_of, dot_y, pane_height, pane_width }
 import ../rules/panes { Dish, Pane, numeral, pane_of }
 import ../session
+import ../words
 import ./picture { Picture }
 
 pub view Casement() {
@@ -21,10 +22,13 @@ view PaneView(pane: Pane) {
 
   <section class="pane pane-{pane.name}" aria-label="{pane.title} pane">
     <div class="glazing">
-      <Picture glass={@glass}/>
+      <Picture glass={@glass} glimpses={session.glimpses_of(pane)}/>
       for dish in pane.dishes() { <Inlets dish={dish}/> }
     </div>
-    <footer><PaneButtons pane={pane}/></footer>
+    <ul class="dishes">
+      for dish in pane.dishes() { <li><Caption dish={dish}/></li> }
+    </ul>
+    <footer tabindex="-1"><PaneButtons pane={pane}/></footer>
   </section>
 }
 
@@ -51,13 +55,33 @@ view Inlets(dish: Dish) {
   }
 }
 
+view Caption(dish: Dish) {
+  <span class="numeral">{numeral(dish)}</span>
+  if session.found.first_where(clue => clue.dish == dish) is some(clue) {
+    <b>{words.describe(clue.look)}</b>
+  }
+}
+
 view PaneButtons(pane: Pane) {
-  <button
-    class="ghost small"
-    aria-label="Wipe the {pane.name} pane"
-    disabled={not session.current.can_release(pane)}
-    on.click={session.play(:wipe(pane))}
-  >
-    "Wipe"
-  </button>
+  live is_ready = session.current.can_release(pane)
+
+  if not session.current.is_spent(pane) {
+    <button
+      class="small"
+      class.primary={@is_ready}
+      aria-label="Release the {pane.name} pane"
+      disabled={not @is_ready}
+      on.click={session.release(pane)}
+    >
+      "Release"
+    </button>
+    <button
+      class="ghost small"
+      aria-label="Wipe the {pane.name} pane"
+      disabled={not @is_ready}
+      on.click={session.play(:wipe(pane))}
+    >
+      "Wipe"
+    </button>
+  }
 }

@@ -3,10 +3,26 @@ import browser
 import ../paint/glass { Glass, paint_glass }
 import ../paint/layout { pane_height }
 import ../paint/pen { prepare }
+import ../paint/running { paint_glimpse }
+import ../rules/flow { Glimpse }
 
-pub view Picture(glass: Glass) {
+// `glimpses` is empty for a clean pane, and otherwise has one for each of the glass's courses.
+pub view Picture(glass: Glass, glimpses: List<Glimpse>) {
+  fn animate(canvas: HTMLCanvasElement) {
+    is_still = Window.matches_media("(prefers-reduced-motion: reduce)")
+    loop {
+      now = await Window.next_frame()
+      pen = prepare(canvas, glass.width) else return
+      seconds = if is_still { 0.0 } else { now / 1000.0 }
+      for i, glimpse in glimpses { paint_glimpse(pen, glass.courses[i], glimpse, seconds) }
+    }
+  }
+
   <div class="picture" style.aspect-ratio="{glass.width} / {pane_height}" aria-hidden="true">
     <canvas class="glass" key={glass.hour} on.mount={keep_painted(element, glass)}></canvas>
+    if not glimpses.is_empty() {
+      <canvas class="drops" on.mount={await animate(element)}></canvas>
+    }
   </div>
 }
 

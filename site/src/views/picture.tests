@@ -1,0 +1,65 @@
+import test_tabs { css, wait }
+import ../paint/layout { course_of }
+import ../steps { dot, dot_west_pane, drop_color, hue, inlet, open_game, release, west_dishes }
+
+with test_tabs
+
+test "the speed changes when the drops land, and not what lands" {
+  (speed, seconds) = each(("Slow", 8.0), ("Normal", 4.0), ("Fast", 1.3))
+  tab = open_game()
+  tab.click(speed)
+  dot_west_pane(tab)
+  tab.click("Release the west pane")
+  wait(Duration.from_ms((seconds * 1000.0).to_int_clamped()) - 500ms)
+  expect tab.count(css(".dishes b")) == 0
+  wait(1200ms)
+  expect tab.texts(css(".dishes b")) == west_dishes
+}
+
+test "changing speed, hiding the tab and releasing another pane don't disturb a cascade" {
+  tab = open_game()
+  dot_west_pane(tab)
+  dot(tab, 7, [6, 7])
+  tab.click("Release the west pane")
+  wait(900ms)
+  tab.click("Slow")
+  tab.click("Release the east pane")
+  tab.hide()
+  wait(1m)
+  tab.show()
+  tab.click("Fast")
+  wait(3s)
+  expect tab.texts(css(".dishes b")) == west_dishes + ["blue liquid"]
+}
+
+test "the dishes are painted in their colors, and an undotted one stays dry" {
+  tab = open_game()
+  dot(tab, 0, [1, 5])
+  dot(tab, 1, [1, 2, 4])
+  release(tab, "west")
+  expect [52.0, 156.0, 260.0].map(x => hue(drop_color(tab, "west", x, 413.0)))
+    == ["red", "green", "nothing"]
+}
+
+test "a drop that has turned red looks clear until it's below the frost" {
+  tab = open_game()
+  dot(tab, 0, [1, 5])
+  tab.click("Release the west pane")
+  var seen = Set<Text>()
+  for _ in 0..25 {
+    wait(200ms)
+    seen.add(hue(drop_color(tab, "west", course_of(0).x_at(1, 284.0), 284.0)))
+  }
+
+  expect seen == Set.of(["nothing", "clear"])
+}
+
+test "a pane can't be released empty, or changed once it has run" {
+  tab = open_game()
+  expect tab.is_disabled("Release the west pane")
+  dot(tab, 0, [1, 5])
+  tab.double_click("Release the west pane")
+  expect tab.is_disabled(inlet(0, 0)) and tab.is_disabled(inlet(2, 3))
+  expect not tab.is_visible("Release the west pane")
+  expect tab.is_enabled(inlet(3, 0))
+}
