@@ -4,6 +4,7 @@ import ./session
 import ./views/book_page { BookPage }
 import ./views/casement { Casement }
 import ./views/masthead { Masthead }
+import ./views/notebook { Notebook }
 import ./views/shelf { Shelf }
 
 const bottle_keys = bottles.map(bottle => shortcuts.Command {
@@ -27,6 +28,7 @@ view Page() {
       </div>
       <div class="desk">
         <BookPage/>
+        <Notebook/>
       </div>
     </main>
   </div>

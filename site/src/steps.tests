@@ -53,3 +53,7 @@ pub fn hue(color: TestColor) -> Str {
     else => "other"
   }
 }
+
+pub fn tags(tab: BrowserTab) -> List<Text> {
+  List.filled_by(8, i => tab.value("Label of bottle {i + 1}"))
+}

@@ -21,3 +21,29 @@ text { fill: #141c42; font-size: 19px; font-weight: 700; text-anchor: middle; }
 .bottle[aria-pressed="true"] svg { filter: drop-shadow(0 0 9px #ffc861); translate: 0 -4px; }
 [aria-pressed="true"] .body { stroke: var(--brass); stroke-width: 2.6; }
 [aria-pressed="true"] .cork { transform: translate(24px, -18px) rotate(35deg); }
+
+.tag {
+  width: min(92%, 5rem);
+  height: 1.65rem;
+  min-height: 0;
+  margin-top: 0.35rem;
+  padding: 0;
+  rotate: -1.5deg;
+  border: 0;
+  border-radius: 2px;
+  appearance: none;
+  background: var(--parchment);
+  box-shadow: 0 2px 4px #000a;
+  color: var(--ink);
+  color-scheme: light;
+  font-size: clamp(0.72rem, 2.8vw, 1rem);
+  font-style: italic;
+  font-weight: 700;
+  line-height: 1.65rem;
+  text-align: center;
+  text-align-last: center;
+}
+
+select.tag { cursor: pointer; }
+li:nth-child(even) .tag { rotate: 1.5deg; }
+.tag.blank:not(:hover, :focus) { background: #b5a380; }

@@ -1,5 +1,6 @@
 // The eight bottles, and the tags under them.
 import ../rules/night { Bottle, bottles }
+import ../rules/substance { essences }
 import ../session
 
 // The bottles differ only in shape, which says nothing about what's in them.
@@ -29,6 +30,7 @@ pub view Shelf() {
         >
           <Flask bottle={bottle}/>
         </button>
+        <Tag bottle={bottle}/>
       </li>
     }
   </ul>
@@ -47,4 +49,27 @@ view Flask(bottle: Bottle) {
     <rect class="lip" x="22" y="12" width="16" height="4" rx="2"/>
     <text x="30" y="57">"{bottle + 1}"</text>
   </svg>
+}
+
+view Tag(bottle: Bottle) {
+  live label = session.current.notes.labels[bottle]
+
+  fn choose(name: Str) {
+    if essences.first_where(essence => essence.name == name) is some(chosen) {
+      session.play(:mark(bottle, chosen, :labeled))
+    } else if @label is some(label) {
+      session.play(:mark(bottle, label, :blank))
+    }
+  }
+
+  <select
+    class="tag"
+    class.blank={@label is none}
+    aria-label="Label of bottle {bottle + 1}"
+    value={@label?.name else ""}
+    on.change={choose(value)}
+  >
+    <option value="">"?"</option>
+    for essence in essences { <option value={essence.name}>{essence.title}</option> }
+  </select>
 }

@@ -1,0 +1,32 @@
+header { display: flex; align-items: center; gap: 0.3rem; }
+header h2 { flex: 1; }
+.segmented { background: #33230f1c; }
+header button { color: var(--ink); }
+.segmented [aria-pressed="true"] { background: #6e2320; color: var(--parchment); }
+
+.squares {
+  display: grid;
+  grid-template-columns: 1.1rem repeat(8, minmax(0, 1fr));
+  gap: 2px;
+  align-items: center;
+  margin-top: 0.3rem;
+  text-align: center;
+}
+
+.squares span { font-size: clamp(0.7rem, 3vw, 0.85rem); }
+
+.square {
+  display: grid;
+  place-content: center;
+  height: clamp(1.6rem, 4.3dvh, 2.8rem);
+  min-height: 0;
+  padding: 0;
+  border: 1px solid #33230f40;
+  border-radius: 3px;
+  background: #fffaeb;
+  opacity: 1;
+}
+
+.square:enabled:hover { border-color: #6e2320; box-shadow: 0 0 0 1px #6e2320; }
+.ruled-out { border-color: #33230f1c; background: #33230f14; color: #8b2f26; }
+.labeled { background: #27604a; color: white; }

@@ -1,0 +1,59 @@
+// The apprentice's notes: a grid of bottles against essences.
+import icons { Icon }
+import ../rules/night { Bottle, bottles }
+import ../rules/notes { Mark }
+import ../rules/substance { Essence, essences }
+import ../session
+import ./book_page { spotlight }
+
+// The mark that a click makes.
+var pencil = Mark.labeled
+
+pub view Notebook() {
+  <section class="paper light notebook" aria-label="Notes">
+    <header>
+      <h2>"Notes"</h2>
+      <div class="segmented" role="group" aria-label="What a click does">
+        <button class="small" aria-pressed={@pencil == :labeled} on.click={@pencil = :labeled}>
+          "Label"
+        </button>
+        <button class="small" aria-pressed={@pencil == :crossed} on.click={@pencil = :crossed}>
+          "Cross out"
+        </button>
+      </div>
+      <button
+        class="ghost small"
+        disabled={session.current.is_over or session.current.notes.label_count() == 0}
+        on.click={session.play(:peel_labels)}
+      >
+        "Peel labels"
+      </button>
+    </header>
+    <div class="squares" on.pointerleave={spotlight(none)}>
+      <span></span>
+      for essence in essences { <span>{essence.title}</span> }
+      for bottle in bottles {
+        <b>"{bottle + 1}"</b>
+        for essence in essences { <Square bottle={bottle} essence={essence}/> }
+      }
+    </div>
+  </section>
+}
+
+view Square(bottle: Bottle, essence: Essence) {
+  live mark = session.current.notes.mark(bottle, essence)
+
+  <button
+    class="plain square {@mark.name}"
+    class.ruled-out={not session.current.notes.allows(bottle, essence)}
+    aria-label="Bottle {bottle + 1} as {essence.title}: {@mark.name}"
+    disabled={session.current.is_over}
+    on.click={session.play(:mark(bottle, essence, if @mark == @pencil { :blank } else { @pencil }))}
+    on.pointerenter={spotlight(essence)}
+    on.focus={spotlight(essence)}
+    on.blur={spotlight(none)}
+  >
+    if @mark == :labeled { <Icon name={icons.check}/> }
+    if @mark == :crossed { <Icon name={icons.x}/> }
+  </button>
+}
