@@ -47,3 +47,27 @@ main {
 }
 
 .paper h2 { margin: 0; color: #6e2320; font-size: 1.2rem; font-style: italic; letter-spacing: 0; }
+
+dialog.paper { width: min(46rem, 100vw - 1rem); max-width: none; padding: 1rem 1.25rem; border: 0; }
+dialog.paper h2 { margin-bottom: 0.7rem; font-size: 1.6rem; }
+dialog.paper::backdrop { background: #0a0608b3; }
+dialog.paper p { color: var(--ink); }
+.paper .primary { border-color: #6e2320; background: #6e2320; color: var(--parchment); }
+
+/* A spread is a rehearsal with its explanation beside it. */
+.spread { display: grid; grid-template-columns: 15rem minmax(0, 1fr); gap: 1.25rem; align-items: start; }
+.spread > div { display: grid; grid-template-columns: 100%; gap: 0.7rem; line-height: 1.35; }
+.spread p { margin: 0; }
+
+.readings {
+  width: auto;
+  max-height: 17.5rem;
+  margin: 0;
+  border: 1px solid #33230f40;
+  border-radius: 4px;
+  background: #fffaeb;
+}
+
+.readings td { height: auto; padding-block: 0.25rem; }
+.readings tr { --row-background: #fffaeb; }
+.readings tr:has([aria-current]) { --row-background: #f7d683; }

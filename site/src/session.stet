@@ -4,6 +4,7 @@ import ./rules/clues { Clue, pour }
 import ./rules/flow { Flow, Glimpse, Speed }
 import ./rules/game { Game, Move }
 import ./rules/night { Bottle, Night }
+import ./rules/notes { Labels }
 import ./rules/panes { Dish, Pane }
 
 pub live tonight = Night(1)
@@ -30,12 +31,14 @@ task run_drops {
   var last_frame = await Window.next_frame()
   loop {
     now = await Window.next_frame()
-    for edit flow in @flows {
-      flow.advance((now - last_frame).round().to_int_clamped(0, 1000), @speed)
-    }
+    for edit flow in @flows { flow.advance(ms_between(last_frame, now), @speed) }
 
     last_frame = now
   }
+}
+
+pub fn ms_between(last_frame: F64, now: F64) -> Size {
+  (now - last_frame).round().to_int_clamped(0, 1000)
 }
 
 pub fn glimpses_of(pane: Pane) -> List<Glimpse> {
@@ -55,6 +58,10 @@ pub fn release(pane: Pane) {
 }
 
 pub fn play(move: Move) { @current.play(move) }
+
+pub fn pencil_in(labels: Labels) {
+  for bottle, label in labels { play(:mark(bottle, label else continue, :labeled)) }
+}
 
 pub fn pick_up(bottle: Bottle) { @held = bottle }
 

@@ -13,7 +13,7 @@ pub fn inlet(dish: Int, groove: Int) -> Text { css("#inlet-{dish}-{groove}") }
 // Dots bottles above a dish from left to right. They're numbered as they are on the page.
 pub fn dot(tab: BrowserTab, dish: Int, numbers: [Int]) {
   for groove, number in numbers {
-    tab.click("Bottle {number}")
+    tab.press("{number}")
     tab.click(inlet(dish, groove))
   }
 }

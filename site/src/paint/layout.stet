@@ -21,7 +21,7 @@ pub const dot_y = levels[0]
 pub const dish_y = levels[stage_count + 1]
 
 // A channel, with the position of its first groove and of its dish.
-pub data Course { channel: Channel, left: F64, dish_x: F64 }
+pub data Course { channel: Channel, left: F64, spacing: F64 = groove_spacing, dish_x: F64 }
 
 pub fn course_of(dish: Dish) -> Course {
   place = dish % channels_per_pane
@@ -39,7 +39,7 @@ pub fn ease(value: F64, from: F64, to: F64) -> F64 {
   t * t * (3.0 - 2.0 * t)
 }
 
-pub fn Course.dot_x(self, groove: Groove) -> F64 { @left + F64(groove) * groove_spacing }
+pub fn Course.dot_x(self, groove: Groove) -> F64 { @left + F64(groove) * @spacing }
 
 // The level at which a groove joins another or reaches its dish.
 pub fn Course.last_level(self, groove: Groove) -> Int {

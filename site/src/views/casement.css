@@ -35,22 +35,3 @@
 
 footer { display: flex; align-items: center; justify-content: center; gap: 0.4rem; min-height: 2.4rem; }
 footer:empty { min-height: 0; }
-
-.dishes { display: grid; grid-template-columns: repeat(3, minmax(0, 1fr)); margin: 0; padding: 0; list-style: none; }
-.dishes li { position: relative; display: grid; margin: 0; padding: 0.55rem 2px 0; }
-
-/* Each numeral is a brass plate on the edge of the sill. */
-.numeral {
-  position: absolute;
-  top: -0.55rem;
-  left: 50%;
-  width: 2.1rem;
-  translate: -50%;
-  border-radius: 2px;
-  background: linear-gradient(#f0d28c, #bd9444);
-  color: var(--ink);
-  font-size: 0.7rem;
-  font-weight: 700;
-  line-height: 0.9rem;
-  text-align: center;
-}

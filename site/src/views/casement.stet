@@ -3,8 +3,8 @@ import ../paint/glass { Glass }
 import ../paint/layout { course_of, dot_y, pane_height, pane_width }
 import ../rules/panes { Dish, Pane, numeral, pane_of }
 import ../session
-import ../words
 import ./picture { Picture }
+import ./sill { Sill }
 
 pub view Casement() {
   <div class="casement">
@@ -25,9 +25,7 @@ view PaneView(pane: Pane) {
       <Picture glass={@glass} glimpses={session.glimpses_of(pane)}/>
       for dish in pane.dishes() { <Inlets dish={dish}/> }
     </div>
-    <ul class="dishes">
-      for dish in pane.dishes() { <li><Caption dish={dish}/></li> }
-    </ul>
+    <Sill pane={pane}/>
     <footer tabindex="-1"><PaneButtons pane={pane}/></footer>
   </section>
 }
@@ -52,13 +50,6 @@ view Inlets(dish: Dish) {
     >
       if dot is some(bottle) { "{bottle + 1}" }
     </button>
-  }
-}
-
-view Caption(dish: Dish) {
-  <span class="numeral">{numeral(dish)}</span>
-  if session.found.first_where(clue => clue.dish == dish) is some(clue) {
-    <b>{words.describe(clue.look)}</b>
   }
 }
 

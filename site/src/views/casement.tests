@@ -7,8 +7,9 @@ test "a groove takes the held bottle, swaps it for another, and is wiped by a se
   tab = open_game()
   dot(tab, 1, [3, 8, 3])
   expect tab.texts(css(".dotted")) == ["3", "8", "3"]
+  tab.click("Bottle 6")
   tab.click(inlet(1, 1))
-  expect tab.name_of(inlet(1, 1)) == "Groove 2 above dish II: bottle 3"
+  expect tab.name_of(inlet(1, 1)) == "Groove 2 above dish II: bottle 6"
   tab.click(inlet(1, 1))
   expect tab.name_of(inlet(1, 1)) == "Groove 2 above dish II: empty"
 }

@@ -1,0 +1,49 @@
+import test_tabs { css, role }
+import ../steps { dot, dot_west_pane, open_game, release, tags }
+
+with test_tabs
+
+test "a red pair has six readings, and one can be penciled in" {
+  tab = open_game()
+  dot(tab, 0, [1, 5])
+  release(tab, "west")
+  expect tab.texts(css("#dish-0 small")) == ["6 readings"]
+  tab.click(css("#dish-0"))
+  expect tab.texts(css(".readings thead th")) == ["No. 1", "No. 5"]
+  expect tab.texts(css(".readings tr:has(.row-link)"))
+    == ["Ash Dusk", "Cinder Dusk", "Cinder Fable", "Dusk Ash", "Dusk Cinder", "Fable Cinder"]
+  tab.click(css(".row-link", text: "Fable"))
+  expect tab.texts(css(".rehearsal span")) == ["Fable", "Cinder"]
+  expect tab.texts(css(".story li")) == ["Cinder and Fable turn red."]
+  tab.click("Pencil in this reading")
+  expect not tab.is_visible(role(:dialog))
+  expect tags(tab) == ["fable", "", "", "", "cinder", "", "", ""]
+  expect tab.texts(css("#dish-0 small")) == ["labels fit"]
+}
+
+test "notes narrow a dish's readings, and it says when they leave none" {
+  tab = open_game()
+  dot(tab, 0, [1, 5])
+  release(tab, "west")
+  tab.type("Label of bottle 8", "Cinder")
+  expect tab.texts(css("#dish-0 small")) == ["2 readings"]
+  tab.type("Label of bottle 1", "Hush")
+  expect tab.texts(css("#dish-0 small")) == ["notes clash"]
+  tab.click(css("#dish-0"))
+  expect tab.has_text(css(".summary"), "one of them is wrong. Without them, it has 6 readings.")
+  tab.press("escape")
+  expect tags(tab) == ["hush", "", "", "", "", "", "", "cinder"]
+}
+
+test "a long cascade is told in the order that its drops meet" {
+  tab = open_game()
+  dot_west_pane(tab)
+  release(tab, "west")
+  tab.type("Label of bottle 3", "Gloam")
+  tab.type("Label of bottle 6", "Brine")
+  tab.type("Label of bottle 1", "Ash")
+  tab.click(css("#dish-2"))
+  expect tab.is_visible("Dish III: fizzing red Pearl")
+  expect tab.texts(css(".story li"))
+    == ["Gloam and Brine make Pearl.", "Pearl and Ash fizz.", "Pearl and Hush turn red."]
+}

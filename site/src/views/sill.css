@@ -1,0 +1,47 @@
+.dishes { display: grid; grid-template-columns: repeat(3, minmax(0, 1fr)); margin: 0; padding: 0; list-style: none; }
+.dishes li { position: relative; display: grid; margin: 0; padding: 0.55rem 2px 0; }
+
+/* Each numeral is a brass plate on the edge of the sill. */
+.numeral {
+  position: absolute;
+  top: -0.55rem;
+  left: 50%;
+  width: 2.1rem;
+  translate: -50%;
+  border-radius: 2px;
+  background: linear-gradient(#f0d28c, #bd9444);
+  color: var(--ink);
+  font-size: 0.7rem;
+  font-weight: 700;
+  line-height: 0.9rem;
+  text-align: center;
+}
+
+.caption {
+  position: relative;
+  display: grid;
+  grid-template: 2.2rem auto / 100%;
+  gap: 0.1rem;
+  place-items: center;
+  padding: 0 0 0.2rem;
+  font-size: 0.9rem;
+  line-height: 1.1;
+  text-align: center;
+  white-space: normal;
+}
+
+/* This stretches the button over the dish that's painted above it. */
+.caption::before { content: ""; position: absolute; inset: -26cqw 0 100%; }
+b { font-weight: 400; }
+
+small {
+  padding: 0.15rem 0.35rem;
+  border: 1px solid;
+  border-radius: 1rem;
+  color: var(--brass);
+  font-size: 0.8rem;
+  white-space: nowrap;
+}
+
+.fits { color: #8fdcab; }
+.clashes { border-color: #b23a30; background: #b23a30; color: white; }
