@@ -71,3 +71,18 @@ dialog.paper p { color: var(--ink); }
 .readings td { height: auto; padding-block: 0.25rem; }
 .readings tr { --row-background: #fffaeb; }
 .readings tr:has([aria-current]) { --row-background: #f7d683; }
+
+.bench { display: grid; grid-template: auto 1fr auto / 100%; }
+.hearth { display: grid; grid-template-columns: 5.8rem minmax(0, 1fr); gap: 0.6rem; align-items: end; margin-top: 0.6rem; }
+
+.speech {
+  display: grid;
+  gap: 0.4rem;
+  padding: 0.65rem 0.9rem;
+  border: 1px solid #e9c47640;
+  border-radius: 2px 14px 14px;
+  background: #120b08b3;
+}
+
+.speech p { margin: 0; line-height: 1.3; }
+.speech [role="status"] { min-height: 2.6em; font-size: 1.08rem; font-style: italic; }

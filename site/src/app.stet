@@ -3,6 +3,7 @@ import ./rules/night { bottles }
 import ./session
 import ./views/book_page { BookPage }
 import ./views/casement { Casement }
+import ./views/cat { Advice, Cat }
 import ./views/masthead { Masthead }
 import ./views/notebook { Notebook }
 import ./views/shelf { Shelf }
@@ -25,6 +26,10 @@ view Page() {
       <div class="bench">
         <Shelf/>
         <Casement/>
+        <div class="hearth">
+          <Cat/>
+          <Advice/>
+        </div>
       </div>
       <div class="desk">
         <BookPage/>

@@ -3,9 +3,11 @@ import ./rules/channel { Groove }
 import ./rules/clues { Clue, pour }
 import ./rules/flow { Flow, Glimpse, Speed }
 import ./rules/game { Game, Move }
+import ./rules/hints
 import ./rules/night { Bottle, Night }
 import ./rules/notes { Labels }
 import ./rules/panes { Dish, Pane }
+import ./words
 
 pub live tonight = Night(1)
 pub var current = Game()
@@ -24,6 +26,12 @@ live landed_panes =
 pub live found = @landed_panes.flat_map(
   pane => pane.dishes().filter_map(dish => clues.observe(@tonight, dish, @current.dots[dish]))
 )
+
+pub live solutions = clues.solutions(@tonight.book, @found)
+pub live is_running = @flows.any(flow => not flow.has_landed())
+
+// The cat's last answer, with the game that it left. It's out of date once that has changed.
+var answer: (Text, Game)? = none
 
 task run_drops {
   run while @flows.any(flow => not flow.is_finished())
@@ -61,6 +69,18 @@ pub fn play(move: Move) { @current.play(move) }
 
 pub fn pencil_in(labels: Labels) {
   for bottle, label in labels { play(:mark(bottle, label else continue, :labeled)) }
+}
+
+pub fn ask_cat() {
+  hint = hints.next_hint(@solutions, @current.notes)
+  sentence = words.tell_hint(hint, @current.notes)
+  if hint is some(given) { play(:take_hint(given)) }
+  @answer = (sentence, @current)
+}
+
+pub fn latest_hint() -> Text? {
+  (sentence, game) = try @answer
+  if game == @current { sentence } else { none }
 }
 
 pub fn pick_up(bottle: Bottle) { @held = bottle }

@@ -1,7 +1,9 @@
-// The sentences that describe drops and reactions.
+// The sentences that the page builds from the state of the game.
 import ./rules/book { Book }
 import ./rules/channel { Cascade, Stage }
 import ./rules/drop { Look }
+import ./rules/hints { Hint }
+import ./rules/notes { Notes }
 
 // As in "fizzing red Pearl" or "clear liquid".
 pub fn describe(look: Look) -> Text {
@@ -29,3 +31,22 @@ pub fn tell_readings(agreeing: Int, listed: Int) -> Text {
     "The book and your notes allow {readings} of these bottles. Pick one to see how it would run."
   }
 }
+
+pub fn tell_odds(solution_count: Int) -> Text {
+  if solution_count == 1 { return "Only one way to label the shelf is left." }
+  "{solution_count.with_commas()} ways to label the shelf are left."
+}
+
+pub fn tell_hint(hint: Hint?, notes: Notes) -> Text {
+  given = hint else return "I have nothing to add to your notes, so I won’t count that as a hint."
+  opening = if given.corrects(notes) { "Tsk. There’s a mistake in your notes." } else { "Mrrp." }
+  "{opening} Going by the dishes, bottle {given.bottle + 1} can only be {either(given.possible.map(essence => essence.title))}. I’ve marked it for you."
+}
+
+// As in "Ash, Dusk or Echo".
+fn either(names: [Str]) -> Text {
+  if names.size <= 2 { return names.join(" or ") }
+  "{names[0]}, {either(names[1..])}"
+}
+
+expect either(["Ash", "Dusk", "Echo"]) == "Ash, Dusk or Echo"

@@ -1,8 +1,9 @@
 // All that the player has done in one night, and the moves that change it.
 import json { Json }
 import ./channel { Groove, most_grooves }
+import ./hints { Hint }
 import ./night { Bottle, bottle_count }
-import ./notes { Labels, Mark, Notes }
+import ./notes { Mark, Notes }
 import ./panes { Dish, Pane, dish_count, pane_of }
 import ./substance { Essence }
 
@@ -17,12 +18,14 @@ pub type Move =
   | release(Pane)
   | mark(bottle: Bottle, essence: Essence, mark: Mark)
   | peel_labels
+  | take_hint(Hint)
   | hand_in
 
 pub type Game {
   pub readonly dots: [Dots; dish_count],
   spent: [Bool; 3],
   pub readonly notes: Notes,
+  pub readonly was_helped: Bool = false,
   pub readonly is_over: Bool = false,
 }
 
@@ -72,6 +75,10 @@ pub fn Game.play(edit self, move: Move) {
     :release(pane) => if @can_release(pane) { @spent[Int(pane)] = true }
     :mark(bottle, essence, mark) => @notes.set_mark(bottle, essence, mark)
     :peel_labels => @notes.peel_labels()
+    :take_hint(hint) => {
+      hint.write_in(edit @notes)
+      @was_helped = true
+    }
     :hand_in => @is_over = @can_hand_in()
   }
 }

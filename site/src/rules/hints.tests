@@ -1,0 +1,23 @@
+import ./notes { Mark }
+
+const in_order: Labels = [:ash, :brine, :cinder, :dusk, :echo, :fable, :gloam, :hush]
+const swapped: Labels = [:brine, :ash, :cinder, :dusk, :echo, :fable, :gloam, :hush]
+
+test "a certain bottle is named before a doubtful one, and a mistake before either" {
+  var notes = Notes()
+  expect next_hint([in_order, swapped], notes) == Hint { bottle: 2, possible: [:cinder] }
+  notes.set_mark(1, :hush, :labeled)
+  expect next_hint([in_order, swapped], notes) == Hint { bottle: 1, possible: [:ash, :brine] }
+}
+
+test "from any notes, eight hints say all that's known" (marks: List<(Bottle, Essence, Mark)>) {
+  var notes = Notes()
+  for (bottle, essence, mark) in marks { notes.set_mark(bottle, essence, mark) }
+  for _ in 0..8 {
+    hint = next_hint([in_order, swapped], notes) else break
+    hint.write_in(edit notes)
+  }
+
+  expect next_hint([in_order, swapped], notes) is none
+  expect notes.labels[2..] == in_order[2..]
+}

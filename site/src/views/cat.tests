@@ -1,0 +1,43 @@
+import test_tabs { css, wait }
+import ../steps { dot, open_game, release, tags }
+
+with test_tabs
+
+const speech = css(".speech [role=status]")
+
+test "the count of labelings falls when the drops land, and not before" {
+  tab = open_game()
+  dot(tab, 0, [1, 5])
+  tab.click("Release the west pane")
+  wait(2s)
+  expect tab.texts(css(".odds")) == ["40,320 ways to label the shelf are left."]
+  expect tab.is_disabled("Ask for a hint")
+  wait(3s)
+
+  // The pair has six readings, and the other six bottles can be in 720 orders.
+  expect tab.texts(css(".odds")) == ["4,320 ways to label the shelf are left."]
+}
+
+test "a hint corrects a wrong label, and goes away once the notes change" {
+  tab = open_game()
+  dot(tab, 0, [1, 5])
+  release(tab, "west")
+  tab.type("Label of bottle 5", "Hush")
+  tab.click("Ask for a hint")
+  expect tab.has_text(speech, "mistake in your notes")
+  expect tab.has_text(speech, "bottle 5 can only be Ash, Cinder, Dusk or Fable.")
+  expect tags(tab)[4] == "" and tab.count(css(".crossed")) == 4
+  tab.type("Label of bottle 5", "Dusk")
+  expect tab.has_text(speech, "Click a dish")
+}
+
+test "a hint labels a bottle that's certain" {
+  tab = open_game()
+
+  // Only Gloam makes both Pearl and Star.
+  dot(tab, 0, [3, 6])
+  dot(tab, 1, [3, 8])
+  release(tab, "west")
+  tab.click("Ask for a hint")
+  expect tags(tab) == ["", "", "gloam", "", "", "", "", ""]
+}
