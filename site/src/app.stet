@@ -1,9 +1,11 @@
+import widgets/dialog
 import widgets/shortcuts
 import ./rules/night { bottles }
 import ./session
 import ./views/book_page { BookPage }
 import ./views/casement { Casement }
 import ./views/cat { Advice, Cat }
+import ./views/dawn { Verdict }
 import ./views/masthead { Masthead }
 import ./views/notebook { Notebook }
 import ./views/shelf { Shelf }
@@ -28,7 +30,7 @@ view Page() {
         <Casement/>
         <div class="hearth">
           <Cat/>
-          <Advice/>
+          if session.current.is_over { <Verdict/> } else { <Advice/> }
         </div>
       </div>
       <div class="desk">
@@ -36,5 +38,6 @@ view Page() {
         <Notebook/>
       </div>
     </main>
+    <dialog.ConfirmDialog/>
   </div>
 }

@@ -20,8 +20,9 @@ pub var speed = Speed.normal
 var flows = [Flow.finished(); 3]
 
 // What's in a dish is settled when its pane is released, but isn't known until the drops land.
-live landed_panes =
-  Pane.all.filter(pane => @current.is_spent(pane) and @flows[Int(pane)].has_landed())
+live landed_panes = Pane.all.filter(
+  pane => @current.is_spent(pane) and (@current.is_over or @flows[Int(pane)].has_landed())
+)
 
 pub live found = @landed_panes.flat_map(
   pane => pane.dishes().filter_map(dish => clues.observe(@tonight, dish, @current.dots[dish]))
@@ -81,6 +82,16 @@ pub fn ask_cat() {
 pub fn latest_hint() -> Text? {
   (sentence, game) = try @answer
   if game == @current { sentence } else { none }
+}
+
+pub fn hand_in() {
+  play(:hand_in)
+  replay()
+}
+
+// Once the frost has melted, the panes run again with every meeting in view.
+pub fn replay() {
+  if @current.is_over { @flows = [Flow(); 3] }
 }
 
 pub fn pick_up(bottle: Bottle) { @held = bottle }

@@ -57,3 +57,9 @@ pub fn hue(color: TestColor) -> Str {
 pub fn tags(tab: BrowserTab) -> List<Text> {
   List.filled_by(8, i => tab.value("Label of bottle {i + 1}"))
 }
+
+pub const true_labels = ["Ash", "Fable", "Gloam", "Echo", "Dusk", "Brine", "Cinder", "Hush"]
+
+pub fn label_all(tab: BrowserTab, names: [Str]) {
+  for i, name in names { tab.type("Label of bottle {i + 1}", name) }
+}

@@ -16,7 +16,7 @@ view PaneView(pane: Pane) {
   live glass = Glass {
     width: pane_width,
     view_left: F64(Int(pane)) * pane_width,
-    hour: :night,
+    hour: if session.current.is_over { :dawn } else { :night },
     courses: pane.dishes().map(course_of),
   }
 
@@ -56,7 +56,7 @@ view Inlets(dish: Dish) {
 view PaneButtons(pane: Pane) {
   live is_ready = session.current.can_release(pane)
 
-  if not session.current.is_spent(pane) {
+  if not session.current.is_spent(pane) and not session.current.is_over {
     <button
       class="small"
       class.primary={@is_ready}

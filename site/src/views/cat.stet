@@ -2,6 +2,7 @@
 import ../rules/panes { Pane }
 import ../session
 import ../words
+import ./dawn { HandIn }
 
 live guidance: Str = if session.is_running {
   "There they go. The frost hides what happens on the way, so watch the dishes."
@@ -27,6 +28,7 @@ pub view Advice() {
       <button class="small" disabled={session.found.is_empty()} on.click={session.ask_cat()}>
         "Ask for a hint"
       </button>
+      <HandIn/>
     </div>
   </div>
 }

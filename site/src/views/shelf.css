@@ -47,3 +47,6 @@ text { fill: #141c42; font-size: 19px; font-weight: 700; text-anchor: middle; }
 select.tag { cursor: pointer; }
 li:nth-child(even) .tag { rotate: 1.5deg; }
 .tag.blank:not(:hover, :focus) { background: #b5a380; }
+.tag.true { background: #c9e8c4; }
+.tag.corrected { height: auto; padding-block: 2px; background: #f6c4b8; line-height: 1; }
+del { display: block; color: #8e231e; font-size: 0.85em; font-weight: 400; }

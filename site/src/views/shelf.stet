@@ -30,7 +30,7 @@ pub view Shelf() {
         >
           <Flask bottle={bottle}/>
         </button>
-        <Tag bottle={bottle}/>
+        if session.current.is_over { <TrueTag bottle={bottle}/> } else { <Tag bottle={bottle}/> }
       </li>
     }
   </ul>
@@ -72,4 +72,15 @@ view Tag(bottle: Bottle) {
     <option value="">"?"</option>
     for essence in essences { <option value={essence.name}>{essence.title}</option> }
   </select>
+}
+
+// At dawn a tag shows the truth, under the player's label if that was wrong.
+view TrueTag(bottle: Bottle) {
+  live truth = session.tonight.shelf.contents[bottle]
+  live label = session.current.notes.labels[bottle]
+
+  <span class="tag true" class.corrected={@label != @truth}>
+    if @label != @truth { <del>"{@label?.title else "?"} "</del> }
+    {@truth.title}
+  </span>
 }

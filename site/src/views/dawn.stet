@@ -1,0 +1,76 @@
+// Handing in the labels, and what the master makes of them.
+import icons { Icon }
+import widgets/dialog
+import ../rules/night { bottle_count }
+import ../rules/verdict { Seal, count_right, rank, seals_earned }
+import ../session
+
+live doubt: Str? = if not session.solutions.has(session.current.notes.labels) {
+  "Your labels can’t explain all of the dishes."
+} else if session.solutions.size > 1 and session.current.clean_panes() > 0 {
+  "Other labels would fit too, and you still have a clean pane."
+} else {
+  none
+}
+
+fn hand_in() {
+  if @doubt is some(detail) {
+    if not await dialog.confirm(
+      "Hand in these labels?",
+      detail: detail,
+      accept: "Hand them in",
+      decline: "Keep working",
+    ) {
+      return
+    }
+  }
+
+  session.hand_in()
+  Window.focus("verdict")
+}
+
+pub view HandIn() {
+  live count = session.current.notes.label_count()
+  live is_ready = session.current.can_hand_in() and not session.is_running
+
+  <button
+    id="hand-in"
+    class="small"
+    class.primary={@is_ready}
+    disabled={not @is_ready}
+    on.click={await hand_in()}
+  >
+    "Hand in labels ({@count} of {bottle_count})"
+  </button>
+}
+
+pub view Verdict() {
+  live seals = seals_earned(session.tonight.shelf, session.current, session.solutions.size)
+  live right = count_right(session.tonight.shelf, session.current)
+
+  <div class="speech">
+    <div class="row">
+      <h2 id="verdict" tabindex="-1">"{@right} of {bottle_count} right: {rank(@seals.size)}"</h2>
+      <button class="small" on.click={session.replay()}>"Watch again"</button>
+    </div>
+    <ul class="seals">
+      for seal in Seal.all { <SealView seal={seal} is_earned={@seals.has(seal)}/> }
+    </ul>
+  </div>
+}
+
+view SealView(seal: Seal, is_earned: Bool) {
+  icon = match seal {
+    :truth => icons.flask_round
+    :proof => icons.scale
+    :wit => icons.feather
+    :thrift => icons.sparkles
+  }
+
+  <li class.earned={is_earned}>
+    <span class="wax" role="img" aria-label={if is_earned { "Earned" } else { "Not earned" }}>
+      <Icon name={icon}/>
+    </span>
+    <div><b>{seal.title}</b><small>{seal.meaning}</small></div>
+  </li>
+}

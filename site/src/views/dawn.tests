@@ -1,0 +1,76 @@
+import test_tabs { BrowserTab, css, wait }
+import ../paint/layout { course_of }
+import ../steps {
+  dot, dot_west_pane, drop_color, hue, inlet, label_all, open_game, release, true_labels,
+}
+
+with test_tabs
+
+fn seals(tab: BrowserTab) -> List<Text> { tab.texts(css(".earned b")) }
+
+fn prove_in_two_panes(tab: BrowserTab) {
+  dot_west_pane(tab)
+  dot(tab, 3, [3, 8, 7])
+  dot(tab, 5, [6, 7])
+  tab.click("Release the west pane")
+  release(tab, "middle")
+  expect tab.texts(css(".odds")) == ["Only one way to label the shelf is left."]
+}
+
+test "a perfect night earns every seal, and dawn shows what the frost hid" {
+  tab = open_game()
+  prove_in_two_panes(tab)
+
+  // Above dish II, the drop was yellow before it turned green.
+  x = course_of(1).x_at(1, 200.0)
+  expect hue(drop_color(tab, "west", x, 200.0)) == "clear"
+  label_all(tab, true_labels)
+  tab.click("Hand in labels (8 of 8)")
+  expect tab.is_visible("8 of 8 right: Master Alchemist")
+  expect seals(tab) == ["Truth", "Proof", "Wit", "Thrift"]
+  wait(6s)
+  sky = tab.color_at(css(".pane-east canvas.glass"), 15.0, 215.0)
+  expect sky.r > sky.b
+  expect hue(drop_color(tab, "west", x, 200.0)) == "yellow"
+  tab.click("Watch again")
+  wait(400ms)
+  expect hue(drop_color(tab, "west", x, 200.0)) == "nothing"
+}
+
+test "hints alone can finish a proved night, but they and a third pane each cost a seal" {
+  tab = open_game()
+  prove_in_two_panes(tab)
+  dot(tab, 7, [1, 2])
+  release(tab, "east")
+  for _ in 0..8 { tab.click("Ask for a hint") }
+  tab.click("Hand in labels (8 of 8)")
+  expect tab.is_visible("8 of 8 right: Journeyman")
+  expect seals(tab) == ["Truth", "Proof"]
+}
+
+test "a guess is questioned first, and a lucky one earns neither Proof nor Thrift" {
+  tab = open_game()
+  label_all(tab, true_labels[..7])
+  expect tab.is_disabled("Hand in labels (7 of 8)")
+  tab.type("Label of bottle 8", "Hush")
+  tab.click("Hand in labels (8 of 8)")
+  expect tab.has_text(css("dialog"), "you still have a clean pane")
+  tab.click("Keep working")
+  tab.click("Hand in labels (8 of 8)")
+  tab.click("Hand them in")
+  expect seals(tab) == ["Truth", "Wit"]
+}
+
+test "wrong labels are corrected, earn nothing, and can't be changed afterward" {
+  tab = open_game()
+  dot(tab, 0, [1, 5])
+  release(tab, "west")
+  label_all(tab, ["Hush", "Fable", "Gloam", "Echo", "Dusk", "Brine", "Cinder", "Ash"])
+  tab.click("Hand in labels (8 of 8)")
+  expect tab.has_text(css("dialog"), "can’t explain all of the dishes")
+  tab.click("Hand them in")
+  expect tab.is_visible("6 of 8 right: Bottle Washer")
+  expect tab.texts(css(".corrected")) == ["Hush Ash", "Ash Hush"]
+  expect tab.count(css(".earned")) == 0
+  expect tab.is_disabled("Bottle 1 as Ash: blank") and tab.is_disabled(inlet(8, 0))
+}
