@@ -28,6 +28,7 @@ body {
 
 .workshop > header { display: flex; flex-wrap: wrap; align-items: center; gap: 0.25rem 1rem; }
 h1 { margin-inline-end: auto; color: var(--brass); font-size: 1.7rem; font-style: italic; font-weight: 500; }
+nav { display: flex; align-items: center; gap: 0.2rem; }
 
 main {
   display: grid;

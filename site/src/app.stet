@@ -1,5 +1,6 @@
 import widgets/dialog
 import widgets/shortcuts
+import ./diary
 import ./rules/night { bottles }
 import ./session
 import ./views/book_page { BookPage }
@@ -24,7 +25,7 @@ view Page() {
     on.keydown={if @listener.press(event, bottle_keys) is some(bottle) { session.pick_up(bottle) }}
   >
     <Masthead/>
-    <main>
+    <main key={diary.night_number}>
       <div class="bench">
         <Shelf/>
         <Casement/>

@@ -1,7 +1,8 @@
 // The night that's being played.
+import ./diary
 import ./rules/channel { Groove }
 import ./rules/clues { Clue, pour }
-import ./rules/flow { Flow, Glimpse, Speed }
+import ./rules/flow { Flow, Glimpse }
 import ./rules/game { Game, Move }
 import ./rules/hints
 import ./rules/night { Bottle, Night }
@@ -9,14 +10,13 @@ import ./rules/notes { Labels }
 import ./rules/panes { Dish, Pane }
 import ./words
 
-pub live tonight = Night(1)
-pub var current = Game()
+pub live tonight = Night(diary.night_number)
+pub live current = diary.current
 
 // The bottle that the next dot comes from.
 pub var held: Bottle = 0
 pub var is_dragging = false
 
-pub var speed = Speed.normal
 var flows = [Flow.finished(); 3]
 
 // What's in a dish is settled when its pane is released, but isn't known until the drops land.
@@ -34,13 +34,20 @@ pub live is_running = @flows.any(flow => not flow.has_landed())
 // The cat's last answer, with the game that it left. It's out of date once that has changed.
 var answer: (Text, Game)? = none
 
+task leave_old_night {
+  restart on diary.night_number
+
+  @flows = [Flow.finished(); 3]
+  @answer = none
+}
+
 task run_drops {
   run while @flows.any(flow => not flow.is_finished())
 
   var last_frame = await Window.next_frame()
   loop {
     now = await Window.next_frame()
-    for edit flow in @flows { flow.advance(ms_between(last_frame, now), @speed) }
+    for edit flow in @flows { flow.advance(ms_between(last_frame, now), diary.speed) }
 
     last_frame = now
   }
@@ -58,15 +65,13 @@ pub fn glimpses_of(pane: Pane) -> List<Glimpse> {
   })
 }
 
-pub fn set_speed(chosen: Speed) { @speed = chosen }
-
 pub fn release(pane: Pane) {
   if not @current.can_release(pane) { return }
   @flows[Int(pane)] = Flow()
   play(:release(pane))
 }
 
-pub fn play(move: Move) { @current.play(move) }
+pub fn play(move: Move) { diary.play(move) }
 
 pub fn pencil_in(labels: Labels) {
   for bottle, label in labels { play(:mark(bottle, label else continue, :labeled)) }

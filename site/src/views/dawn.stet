@@ -1,6 +1,7 @@
 // Handing in the labels, and what the master makes of them.
 import icons { Icon }
 import widgets/dialog
+import ../diary
 import ../rules/night { bottle_count }
 import ../rules/verdict { Seal, count_right, rank, seals_earned }
 import ../session
@@ -14,6 +15,7 @@ live doubt: Str? = if not session.solutions.has(session.current.notes.labels) {
 }
 
 fn hand_in() {
+  number = diary.night_number
   if @doubt is some(detail) {
     if not await dialog.confirm(
       "Hand in these labels?",
@@ -25,6 +27,8 @@ fn hand_in() {
     }
   }
 
+  // Back may have changed the night while the question was open.
+  if diary.night_number != number { return }
   session.hand_in()
   Window.focus("verdict")
 }
@@ -52,6 +56,7 @@ pub view Verdict() {
     <div class="row">
       <h2 id="verdict" tabindex="-1">"{@right} of {bottle_count} right: {rank(@seals.size)}"</h2>
       <button class="small" on.click={session.replay()}>"Watch again"</button>
+      <a class="button primary small" href="?night={diary.night_number + 1}">"Next night"</a>
     </div>
     <ul class="seals">
       for seal in Seal.all { <SealView seal={seal} is_earned={@seals.has(seal)}/> }

@@ -1,4 +1,5 @@
 // A small clear pane, on which one cascade plays over and over with its substances named.
+import ../diary
 import ../paint/glass { Glass }
 import ../paint/layout { Course }
 import ../rules/channel { Cascade, stage_count }
@@ -25,7 +26,7 @@ pub view Rehearsal(cascade: Cascade) {
       var last_frame = await Window.next_frame()
       while not @flow.is_finished() {
         now = await Window.next_frame()
-        @flow.advance(session.ms_between(last_frame, now), session.speed)
+        @flow.advance(session.ms_between(last_frame, now), diary.speed)
         last_frame = now
       }
 

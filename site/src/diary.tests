@@ -1,0 +1,60 @@
+import test_tabs { css, wait }
+import ./steps { dot, dot_west_pane, inlet, open_game, release, tags, west_dishes }
+
+with test_tabs
+
+test "reloading while the drops run keeps the result and the notes, and doesn't give the pane back" {
+  tab = open_game()
+  tab.click("Slow")
+  tab.type("Label of bottle 2", "Echo")
+  dot_west_pane(tab)
+  tab.click("Release the west pane")
+  wait(1s)
+  tab.reload()
+  expect tab.texts(css(".dishes b")) == west_dishes
+  expect tab.is_disabled(inlet(0, 0)) and tags(tab)[1] == "echo"
+  expect tab.attribute("Slow", "aria-pressed") == "true"
+}
+
+test "each night has its own book and game, and the last one played is resumed" {
+  tab = open_game()
+  first_book = tab.texts(css(".book dd"))
+  dot(tab, 0, [1, 5])
+  tab.click("Release the west pane")
+  tab.click("Night 2")
+  expect tab.texts(css(".book dd")) != first_book and tab.count(css(".dotted")) == 0
+  expect tab.has_text(css(".speech"), "Eight bottles, no labels")
+  dot(tab, 4, [7])
+  tab.back()
+  expect tab.texts(css(".dishes b")) == ["red liquid"]
+  tab.visit("/")
+  expect tab.texts(css("nav b")) == ["Night 2"] and tab.texts(css(".dotted")) == ["7"]
+}
+
+test "an address that names no night opens the first" {
+  tab = open_game("/?night={each("0", "-3", "owl", "9223372036854775807")}")
+  expect tab.texts(css("nav b")) == ["Night 1"]
+  expect tab.address() == "/?night=1"
+}
+
+test "two tabs share a night's panes, and a third on another night disturbs neither" {
+  (first, second, third) = (open_game(), open_game(), open_game("/?night=9"))
+  first.click(inlet(0, 0))
+  second.press("5")
+  second.click(inlet(0, 1))
+  first.click("Release the west pane")
+  third.click(inlet(0, 0))
+  wait(1s)
+  expect second.texts(css(".dishes b")) == ["red liquid"] and second.is_disabled(inlet(0, 0))
+  expect third.texts(css(".dotted")) == ["1"]
+}
+
+test "the game can be played when storage is damaged or full" {
+  tab = open_game()
+  tab.store(:local, "diary", `{"games": [[1, {"dots": 7}]]}`)
+  tab.reload()
+  tab.set_storage_full(each(false, true))
+  dot(tab, 0, [1, 5])
+  release(tab, "west")
+  expect tab.texts(css(".dishes b")) == ["red liquid"]
+}
