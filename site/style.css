@@ -50,7 +50,7 @@ main {
 .paper h2 { margin: 0; color: #6e2320; font-size: 1.2rem; font-style: italic; letter-spacing: 0; }
 
 dialog.paper { width: min(46rem, 100vw - 1rem); max-width: none; padding: 1rem 1.25rem; border: 0; }
-dialog.paper h2 { margin-bottom: 0.7rem; font-size: 1.6rem; }
+dialog.paper h2 { margin-bottom: 0.7rem; outline: none; font-size: 1.6rem; }
 dialog.paper::backdrop { background: #0a0608b3; }
 dialog.paper p { color: var(--ink); }
 .paper .primary { border-color: #6e2320; background: #6e2320; color: var(--parchment); }

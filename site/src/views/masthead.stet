@@ -2,8 +2,11 @@
 import icons { Icon }
 import ../diary
 import ../rules/flow { Speed }
+import ./instructions { Instructions }
 
 pub view Masthead() {
+  var shows_instructions = false
+
   <header>
     <h1>"Potions Down the Pane"</h1>
     <Nights/>
@@ -14,7 +17,11 @@ pub view Masthead() {
         </button>
       }
     </div>
+    <button class="small" on.click={@shows_instructions = true}>
+      <Icon name={icons.book_open}/>"How to play"
+    </button>
   </header>
+  if @shows_instructions { <Instructions on.close={@shows_instructions = false}/> }
 }
 
 view Nights() {

@@ -1,0 +1,39 @@
+// How to play, with an example from tonight's book.
+import widgets/dialog
+import ../rules/example { example }
+import ../session
+import ./rehearsal { Rehearsal, Story }
+
+pub view Instructions(on.close) {
+  live cascade = example(session.tonight.book)
+
+  <dialog.Dialog class="paper light" aria-label="How to play" on.close={on.close()}>
+    <h2 tabindex="-1" autofocus>"How to play"</h2>
+    <div class="spread">
+      <Rehearsal cascade={@cascade}/>
+      <div>
+        <p>"Each bottle holds a different one of eight essences, and they all look like water."</p>
+        <p>
+          <b>"Dot. "</b>
+          "Pick up a bottle, or press its number, and click the rings at the top of a pane. Use a bottle as often as you like."
+        </p>
+        <p>
+          <b>"Release. "</b>
+          "Each pane runs once. Where two grooves join, their drops react as the book says:"
+        </p>
+        <Story cascade={@cascade}/>
+        <p>
+          <b>"Examine. "</b>
+          "Tonight frost hides the meetings, so you see only the dishes. Red and yellow make orange, yellow and blue green, red and blue violet, and all three brown. Click a dish for its "
+          <i>"readings"</i>
+          ", the ways that it could have come about."
+        </p>
+        <p>
+          <b>"Label. "</b>
+          "Name all eight, and hand them in. A Master Alchemist is certain of them with a pane to spare, and takes no hints."
+        </p>
+      </div>
+    </div>
+    <footer><button class="primary" on.click={on.close()}>"To the window"</button></footer>
+  </dialog.Dialog>
+}

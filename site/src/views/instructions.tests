@@ -1,0 +1,18 @@
+import test_tabs { css, wait }
+import ../steps { hue, open_game }
+
+with test_tabs
+
+test "the instructions play an example from tonight's book, and spend no pane" {
+  tab = open_game()
+  tab.click("How to play")
+  expect tab.texts(css(".rehearsal span")) == ["Echo", "Ash", "Gloam", "Brine"]
+  expect tab.texts(css(".story li"))
+    == ["Brine and Gloam make Pearl.", "Pearl and Ash fizz.", "Pearl and Echo turn yellow."]
+  wait(5500ms)
+  canvas = css(".rehearsal canvas.drops")
+  scale = tab.bounding_box(canvas).width / 250.0
+  expect hue(tab.color_at(canvas, 125.0 * scale, 424.0 * scale)) == "yellow"
+  tab.click("To the window")
+  expect tab.count(css("dialog")) == 0 and tab.count(css(".inlet:enabled")) == 27
+}
