@@ -8,7 +8,7 @@ import ./rules/game { Game, Move }
 data Diary { last_played: Int = 1, games: Map<Int, Game> = Map() }
 Diary is Json
 
-data Settings { speed: Speed = :normal }
+data Settings { speed: Speed = :normal, is_muted: Bool = false }
 Settings is Json
 
 live diary = storage.slot("diary", Diary {})
@@ -21,6 +21,7 @@ var resumed_night = @diary.value.last_played
 pub live night_number = parse_night(router.query("night") else "") else @resumed_night
 pub live current = @diary.value.games.get(@night_number) else Game()
 pub live speed = @settings.value.speed
+pub live is_muted = @settings.value.is_muted
 
 task put_night_in_address { router.replace("?night={@night_number}") }
 
@@ -39,3 +40,4 @@ pub fn play(move: Move) {
 }
 
 pub fn set_speed(chosen: Speed) { @settings.change(it => it.speed = chosen) }
+pub fn toggle_sound() { @settings.change(it => it.is_muted = not it.is_muted) }

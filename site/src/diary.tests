@@ -58,3 +58,11 @@ test "the game can be played when storage is damaged or full" {
   release(tab, "west")
   expect tab.texts(css(".dishes b")) == ["red liquid"]
 }
+
+test "the sound stays off once it's been turned off" {
+  tab = open_game()
+  expect tab.attribute("Sound", "aria-pressed") == "true"
+  tab.click("Sound")
+  tab.reload()
+  expect tab.attribute("Sound", "aria-pressed") == "false"
+}

@@ -1,4 +1,5 @@
 // The night that's being played.
+import ./chimes
 import ./diary
 import ./rules/channel { Groove }
 import ./rules/clues { Clue, pour }
@@ -47,10 +48,18 @@ task run_drops {
   var last_frame = await Window.next_frame()
   loop {
     now = await Window.next_frame()
-    for edit flow in @flows { flow.advance(ms_between(last_frame, now), diary.speed) }
+    for edit flow in @flows { advance(edit flow, ms_between(last_frame, now)) }
 
     last_frame = now
   }
+}
+
+// The notes fall as the drops do.
+fn advance(edit flow: Flow, ms: Size) {
+  leg_before = flow.leg()
+  flow.advance(ms, diary.speed)
+  if flow.leg() == leg_before or flow.is_finished() { return }
+  if flow.has_landed() { chimes.ring([0, 3, 5]) } else { chimes.ring([5 - flow.leg()]) }
 }
 
 pub fn ms_between(last_frame: F64, now: F64) -> Size {
@@ -108,4 +117,5 @@ pub fn stop_dragging() { @is_dragging = false }
 pub fn touch_groove(dish: Dish, groove: Groove) {
   is_there = @current.dots[dish][groove] == @held
   play(:dot(dish, groove, if is_there { none } else { @held }))
+  if not is_there { chimes.ring([@held]) }
 }

@@ -17,6 +17,14 @@ pub view Masthead() {
         </button>
       }
     </div>
+    <button
+      class="ghost icon small"
+      aria-label="Sound"
+      aria-pressed={not diary.is_muted}
+      on.click={diary.toggle_sound()}
+    >
+      <Icon name={if diary.is_muted { icons.volume_x } else { icons.volume_2 }}/>
+    </button>
     <button class="small" on.click={@shows_instructions = true}>
       <Icon name={icons.book_open}/>"How to play"
     </button>
