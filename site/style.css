@@ -3,14 +3,14 @@
 @palette { color: #e0a842; gray: warm }
 
 :root {
-  --font-sans: "Iowan Old Style", "Palatino Linotype", Palatino, Georgia, "Liberation Serif", serif;
+  --font-sans: "Times New Roman", "Liberation Serif", serif;
   --font-heading: var(--font-sans);
-  --font-size: 16px;
+  --font-size: 1rem;
+  --spacing: 0.25rem;
   --brass: #e9c476;
   --parchment: #f0e3c4;
   --ink: #33230f;
   --faded-ink: #6b5636;
-  font-variant-numeric: lining-nums;
 }
 
 body {
@@ -18,16 +18,20 @@ body {
   background: radial-gradient(ellipse at 35% 70%, #35220f, #1a110c 55%, #0f0a09);
 }
 
-/* The window's height follows its width, so a short screen gets a narrower page. */
+/* On a wide screen, the whole workshop is scaled to fit without scrolling. */
+@media (width >= 66rem) {
+  :root { font-size: clamp(0.84rem, min(2.03dvh, 1.25vw), 1.5rem); }
+}
+
 .workshop {
-  max-width: max(68rem, 208dvh - 24rem);
+  max-width: 80rem;
   margin-inline: auto;
   padding: 0.6rem 1.25rem;
   background: none;
 }
 
 .workshop > header { display: flex; flex-wrap: wrap; align-items: center; gap: 0.25rem 1rem; }
-h1 { margin-inline-end: auto; color: var(--brass); font-size: 1.7rem; font-style: italic; font-weight: 500; }
+h1 { margin: 0 auto 0 0; color: var(--brass); font-size: 1.7rem; font-style: italic; font-weight: 500; }
 nav { display: flex; align-items: center; gap: 0.2rem; }
 
 main {
@@ -69,6 +73,9 @@ dialog.paper p { color: var(--ink); }
   background: #fffaeb;
 }
 
+/* A name is short, so four columns can share even a phone's width. */
+.readings table { width: 100% !important; min-width: 0 !important; table-layout: fixed; }
+.readings th, .readings td { min-width: 0; padding-inline: 0.5rem 0; }
 .readings td { height: auto; padding-block: 0.25rem; }
 .readings tr { --row-background: #fffaeb; }
 .readings tr:has([aria-current]) { --row-background: #f7d683; }
@@ -87,3 +94,19 @@ dialog.paper p { color: var(--ink); }
 
 .speech p { margin: 0; line-height: 1.3; }
 .speech [role="status"] { min-height: 2.6em; font-size: 1.08rem; font-style: italic; }
+
+@media (width < 66rem) {
+  main { grid-template-columns: 100%; gap: 1rem; }
+  .desk { grid-template-columns: repeat(auto-fit, minmax(min(27rem, 100%), 1fr)); }
+}
+
+@media (width < 44rem) {
+  .workshop { padding-inline: 0.5rem; }
+  .workshop > header { justify-content: space-between; column-gap: 0.25rem; }
+  h1 { min-width: 55%; font-size: 1.35rem; }
+  .hearth { grid-template-columns: 3.2rem minmax(0, 1fr); gap: 0.3rem; align-items: start; }
+  .speech [role="status"] { font-size: 1rem; }
+  .spread { grid-template-columns: 100%; gap: 0.8rem; }
+  .spread > figure { width: min(10rem, 18dvh); justify-self: center; }
+  .readings { max-height: 11rem; }
+}

@@ -35,3 +35,9 @@
 
 footer { display: flex; align-items: center; justify-content: center; gap: 0.4rem; min-height: 2.4rem; }
 footer:empty { min-height: 0; }
+
+/* A phone shows one pane, and enough of the next to invite a swipe. */
+@media (width < 44rem) {
+  .casement { grid-template-columns: repeat(3, 86%); overflow-x: auto; scroll-snap-type: x mandatory; }
+  .pane { scroll-snap-align: center; }
+}

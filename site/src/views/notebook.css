@@ -18,7 +18,7 @@ header button { color: var(--ink); }
 .square {
   display: grid;
   place-content: center;
-  height: clamp(1.6rem, 4.3dvh, 2.8rem);
+  height: 2.25rem;
   min-height: 0;
   padding: 0;
   border: 1px solid #33230f40;

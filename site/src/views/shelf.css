@@ -1,14 +1,14 @@
 .shelf {
-  --bottle-height: clamp(3.3rem, 9.5dvh, 6.5rem);
+  --bottle-height: min(5rem, 13.5vw);
   display: grid;
   grid-template-columns: repeat(8, minmax(0, 1fr));
-  margin: 0;
-  padding: 0 2% 0.6rem;
+  margin: 0.4rem 0 0;
+  padding: 0 0 0.6rem;
   list-style: none;
   background: linear-gradient(#b07c40, #6b431f 30%, #3a230f) 0 var(--bottle-height) / 100% 0.8rem no-repeat;
 }
 
-li { display: grid; justify-items: center; margin: 0; }
+li { display: grid; grid-template-columns: 100%; align-content: start; justify-items: center; margin: 0; }
 .bottle { display: block; width: auto; height: var(--bottle-height); padding: 0; cursor: grab; }
 .bottle:hover, .bottle[aria-pressed="true"] { background: none; }
 svg { display: block; width: auto; height: 100%; overflow: visible; transition: translate 0.2s, filter 0.2s; }
@@ -36,7 +36,7 @@ text { fill: #141c42; font-size: 19px; font-weight: 700; text-anchor: middle; }
   box-shadow: 0 2px 4px #000a;
   color: var(--ink);
   color-scheme: light;
-  font-size: clamp(0.72rem, 2.8vw, 1rem);
+  font-size: clamp(0.72rem, 3.2vw, 1rem);
   font-style: italic;
   font-weight: 700;
   line-height: 1.65rem;

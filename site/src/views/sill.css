@@ -1,5 +1,5 @@
 .dishes { display: grid; grid-template-columns: repeat(3, minmax(0, 1fr)); margin: 0; padding: 0; list-style: none; }
-.dishes li { position: relative; display: grid; margin: 0; padding: 0.55rem 2px 0; }
+.dishes li { position: relative; display: grid; grid-template-columns: 100%; margin: 0; padding: 0.55rem 2px 0; }
 
 /* Each numeral is a brass plate on the edge of the sill. */
 .numeral {
@@ -24,7 +24,7 @@
   gap: 0.1rem;
   place-items: center;
   padding: 0 0 0.2rem;
-  font-size: 0.9rem;
+  font-size: min(0.9rem, 5.5cqw);
   line-height: 1.1;
   text-align: center;
   white-space: normal;
@@ -39,7 +39,7 @@ small {
   border: 1px solid;
   border-radius: 1rem;
   color: var(--brass);
-  font-size: 0.8rem;
+  font-size: min(0.8rem, 4.8cqw);
   white-space: nowrap;
 }
 
