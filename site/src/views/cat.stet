@@ -12,6 +12,14 @@ live guidance: Str = if session.is_running {
   } else {
     "Eight bottles, no labels, and the master is back at dawn. Pick up a bottle, and dot it on the rings along the top of a pane."
   }
+} else if session.solutions.has(session.current.notes.labels) {
+  if session.solutions.size == 1 {
+    "Your labels explain every dish, and no others could. Hand them in!"
+  } else {
+    "Your labels explain every dish, but so would some others."
+  }
+} else if session.current.can_hand_in() {
+  "Those labels can’t all be right. Examine a dish that clashes with your notes."
 } else if session.solutions.size == 1 {
   "The dishes now settle every label. Examine the one with the fewest readings, and work outward."
 } else if session.current.clean_panes() == 0 {

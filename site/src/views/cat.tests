@@ -1,5 +1,5 @@
 import test_tabs { css, wait }
-import ../steps { dot, open_game, release, tags }
+import ../steps { dot, label_all, open_game, release, tags, true_labels }
 
 with test_tabs
 
@@ -40,4 +40,17 @@ test "a hint labels a bottle that's certain" {
   release(tab, "west")
   tab.click("Ask for a hint")
   expect tags(tab) == ["", "", "gloam", "", "", "", "", ""]
+}
+
+test "the cat doesn't let on that a guess is right" {
+  tab = open_game()
+  dot(tab, 0, [1, 5])
+  release(tab, "west")
+  label_all(tab, true_labels)
+  expect tab.texts(speech) == ["Your labels explain every dish, but so would some others."]
+  tab.click("Ask for a hint")
+  expect tab.has_text(speech, "I won’t count that as a hint")
+  tab.click("Hand in labels (8 of 8)")
+  tab.click("Hand them in")
+  expect tab.texts(css(".earned b")) == ["Truth", "Wit"]
 }

@@ -25,6 +25,7 @@ test "a perfect night earns every seal, and dawn shows what the frost hid" {
   x = course_of(1).x_at(1, 200.0)
   expect hue(drop_color(tab, "west", x, 200.0)) == "clear"
   label_all(tab, true_labels)
+  expect tab.has_text(css(".speech"), "no others could")
   tab.click("Hand in labels (8 of 8)")
   expect tab.is_visible("8 of 8 right: Master Alchemist")
   expect seals(tab) == ["Truth", "Proof", "Wit", "Thrift"]
@@ -66,6 +67,7 @@ test "wrong labels are corrected, earn nothing, and can't be changed afterward" 
   dot(tab, 0, [1, 5])
   release(tab, "west")
   label_all(tab, ["Hush", "Fable", "Gloam", "Echo", "Dusk", "Brine", "Cinder", "Ash"])
+  expect tab.has_text(css(".speech"), "can’t all be right")
   tab.click("Hand in labels (8 of 8)")
   expect tab.has_text(css("dialog"), "can’t explain all of the dishes")
   tab.click("Hand them in")
