@@ -11,6 +11,13 @@ import ./substance { Essence, essences }
 
 // What really happens to these dots.
 pub fn pour(night: Night, dish: Dish, dots: Dots) -> Cascade {
+  claim every groove in 0..most_grooves {
+    result.rows[0][groove]
+      == dots[groove].map(bottle => Drop { substance: night.shelf.contents[bottle] })
+  }
+
+  claim result == channels[dish].run(night.book, result.rows[0])
+
   run(night.book, dish, dots, bottle => night.shelf.contents[bottle])
 }
 

@@ -85,5 +85,9 @@ pub fn Glimpse.drop_in(self, groove: Groove) -> Look? {
 }
 
 pub fn Glimpse.dish(self) -> Look? {
+  // However the flow got to its end, it shows the dish that was worked out at the start.
+  claim if @flow.is_finished() { result == @cascade.dish() }
+  claim if @flow.leg() <= stage_count { result is none }
+
   if @flow.has_landed() { @cascade.dish() } else { none }
 }
