@@ -15,7 +15,6 @@ live doubt: Str? = if not session.solutions.has(session.current.notes.labels) {
 }
 
 fn hand_in() {
-  number = diary.night_number
   if @doubt is some(detail) {
     if not await dialog.confirm(
       "Hand in these labels?",
@@ -27,8 +26,6 @@ fn hand_in() {
     }
   }
 
-  // Back may have changed the night while the question was open.
-  if diary.night_number != number { return }
   session.hand_in()
   Window.focus("verdict")
 }

@@ -76,3 +76,16 @@ test "wrong labels are corrected, earn nothing, and can't be changed afterward" 
   expect tab.count(css(".earned")) == 0
   expect tab.is_disabled("Bottle 1 as Ash: blank") and tab.is_disabled(inlet(8, 0))
 }
+
+test "going back while the question is open hands in neither night" {
+  tab = open_game()
+  label_all(tab, true_labels)
+  tab.click("Night 2")
+  label_all(tab, true_labels)
+  tab.click("Hand in labels (8 of 8)")
+  tab.back()
+  expect tab.count(css("dialog")) == 0
+  expect tab.is_enabled("Hand in labels (8 of 8)")
+  tab.forward()
+  expect tab.is_enabled("Hand in labels (8 of 8)")
+}
