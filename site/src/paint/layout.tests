@@ -26,3 +26,11 @@ test "two drops that meet are in the same place, and the last one is over its di
 
   expect course.x_at(course.channel.outlet, dish_y).is_near(course.dish_x, 0.001)
 }
+
+test "at every junction, the groove that carries on is drawn wide and the other narrow" {
+  course = course_of(each(0..9))
+  for stage, junction in course.channel.junctions {
+    here = junction else continue
+    expect course.is_deep_below(here.deep, stage) and not course.is_deep_below(here.side, stage)
+  }
+}

@@ -59,3 +59,8 @@ test "every groove leads to its dish, and all of a channel's drops meet on the w
   cascade = channel.run(sample_book(), full)
   expect [0, 1, 2].count(stage => cascade.meeting(stage) is not none) == channel.width - 1
 }
+
+test "all three dyes make brown" {
+  green = Drop { substance: :ash, has_yellow: true, has_blue: true }
+  expect meet(sample_book(), green, Drop { substance: :brine }).look() == Look { color: :brown }
+}

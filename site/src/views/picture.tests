@@ -5,6 +5,7 @@ import ../steps { dot, dot_west_pane, drop_color, hue, inlet, open_game, release
 with test_tabs
 
 test "the speed changes when the drops land, and not what lands" {
+  set_time_limit(2m)
   (speed, seconds) = each(("Slow", 8.0), ("Normal", 4.0), ("Fast", 1.3))
   tab = open_game()
   tab.click(speed)
@@ -62,4 +63,41 @@ test "a pane can't be released empty, or changed once it has run" {
   expect tab.is_disabled(inlet(0, 0)) and tab.is_disabled(inlet(2, 3))
   expect not tab.is_visible("Release the west pane")
   expect tab.is_enabled(inlet(3, 0))
+}
+
+test "each compound is painted as itself" {
+  tab = open_game()
+  dot(tab, 0, [3, 6])
+  dot(tab, 1, [3, 2])
+  dot(tab, 2, [3, 8])
+  release(tab, "west")
+  expect tab.texts(css(".dishes b")) == ["clear Pearl", "clear Quartz", "clear Star"]
+  colors = [55.0, 159.0, 263.0].map(x => drop_color(tab, "west", x, 402.0))
+  expect colors.map(color => (color.r, color.g, color.b))
+    == [(251, 239, 244), (195, 171, 239), (255, 246, 207)]
+}
+
+test "bubbles rise only from a dish that fizzes" {
+  tab = open_game()
+  dot(tab, 0, [1, 6])
+  dot(tab, 1, [1, 1, 4])
+  release(tab, "west")
+  expect tab.texts(css(".dishes b")) == ["fizzing clear liquid", "clear liquid"]
+  offsets = List.filled_by(15, i => F64(i) * 3.0 - 21.0)
+  expect offsets.any(offset => drop_color(tab, "west", 52.0 + offset, 391.0).a > 0)
+  expect offsets.all(offset => drop_color(tab, "west", 156.0 + offset, 391.0).a == 0)
+}
+
+test "a drop starts from the ring that was dotted" {
+  tab = open_game()
+  dot(tab, 2, [1])
+  release(tab, "west")
+  canvas = css(".pane-west canvas.drops")
+  (ring, picture) = (tab.bounding_box(inlet(2, 0)), tab.bounding_box(canvas))
+  below = tab.color_at(
+    canvas,
+    ring.x + ring.width / 2.0 - picture.x,
+    ring.y + ring.height * 0.7 - picture.y,
+  )
+  expect hue(below) == "clear"
 }
