@@ -2,7 +2,7 @@
 import ./chimes
 import ./diary
 import ./rules/channel { Groove }
-import ./rules/clues { Clue, pour }
+import ./rules/clues { pour }
 import ./rules/flow { Flow, Glimpse }
 import ./rules/game { Game, Move }
 import ./rules/hints

@@ -114,10 +114,6 @@ pub proof fn no_two_essences_act_alike(book: Book, a: Essence, b: Essence) {
 
   prove every x: Substance {
     every y: Substance { not book.draft.exposes_trade(a, b, x, y) }
-  } by {
-    order_of_a_pair_is_irrelevant(book, a, b)
-    order_of_a_pair_is_irrelevant(book, a, x)
-    order_of_a_pair_is_irrelevant(book, b, x)
   }
 
   prove not book.draft.tells_apart(a, b)
