@@ -1,5 +1,5 @@
 import test_tabs { css, wait }
-import ./steps { dot, dot_west_pane, inlet, open_game, release, tags, west_dishes }
+import ./steps { dot, dot_west_pane, inlet, label_all, open_game, release, tags, west_dishes }
 
 with test_tabs
 
@@ -29,6 +29,39 @@ test "each night has its own book and game, and the last one played is resumed" 
   expect tab.texts(css(".dishes b")) == ["red liquid"]
   tab.visit("/")
   expect tab.texts(css("nav b")) == ["Night 2"] and tab.texts(css(".dotted")) == ["7"]
+}
+
+// A JavaScript number can't hold either of these exactly.
+test "a link to a far night gives the bottles that it always has" {
+  (number, names) = each(
+    ("9007199254740993", "Dusk Cinder Hush Fable Brine Ash Echo Gloam"),
+    ("9223372036854775806", "Ash Brine Echo Fable Dusk Cinder Hush Gloam"),
+  )
+  tab = open_game("/?night={number}")
+  label_all(tab, names.words().list())
+  tab.click("Hand in labels (8 of 8)")
+  tab.click("Hand them in")
+  expect tab.is_visible("8 of 8 right: Journeyman")
+}
+
+// Players have diaries like this one, so never update it to suit a change.
+const first_diary: Str = embed "first_diary.json"
+
+test "a game that the first version saved opens as it was left" {
+  tab = open_game()
+  tab.store(:local, "diary", first_diary)
+  tab.visit("/")
+  expect tab.texts(css("nav b")) == ["Night 12"]
+  expect tab.texts(css(".dotted")) == ["1", "5", "2", "3", "4", "6", "7"]
+  expect tab.texts(css(".dishes b")) == ["clear liquid", "fizzing clear Pearl"]
+  expect tab.is_enabled("Release the east pane") and tags(tab)[7] == "echo"
+  expect tab.count(css(".crossed")) == 4 and tab.is_visible("Bottle 6 as Gloam: crossed")
+  label_all(tab, ["Echo", "Gloam", "Dusk", "Ash", "Hush", "Fable", "Cinder", "Brine"])
+  tab.click("Hand in labels (8 of 8)")
+  tab.click("Hand them in")
+
+  // A hint had been taken.
+  expect tab.texts(css(".earned b")) == ["Truth"]
 }
 
 test "an address that names no night opens the first" {
