@@ -63,15 +63,35 @@ pub fn Channel.run(self, book: Book, top: Row) -> Cascade {
 }
 
 // What can be seen at the sill. It's none if the channel was given no drops.
-pub fn Cascade.dish(self) -> Look? { @rows[stage_count][@channel.outlet]?.look() }
+pub fn Cascade.dish(self) -> Look? {
+  claim match @rows[stage_count][@channel.outlet] {
+    some(last) => result == last.look()
+    none => result is none
+  }
+
+  @rows[stage_count][@channel.outlet]?.look()
+}
 
 // The deep and the side drop that meet at this stage, if any do.
 pub fn Cascade.meeting(self, stage: Stage) -> (Drop, Drop)? {
+  claim if @channel.junctions[stage] is some(here)
+      and @rows[stage][here.deep] is some(deep)
+      and @rows[stage][here.side] is some(side) {
+    result == (deep, side)
+  } else {
+    result is none
+  }
+
   junction = try @channel.junctions[stage]
   (try @rows[stage][junction.deep], try @rows[stage][junction.side])
 }
 
 pub fn Cascade.reaction(self, book: Book, stage: Stage) -> Reaction? {
+  claim match @meeting(stage) {
+    some(met) => result == book.reaction(met.0.substance, met.1.substance)
+    none => result is none
+  }
+
   (deep, side) = try @meeting(stage)
   book.reaction(deep.substance, side.substance)
 }

@@ -1,6 +1,6 @@
 // What the dishes say about the bottles. Only `pour` sees the shelf, so nothing that's deduced here
 // can come from a peek at the answer.
-import ./book { Book }
+import ./book { Book, Reaction }
 import ./channel { Cascade, Row, most_grooves }
 import ./drop { Drop, Look }
 import ./game { Dots }
@@ -35,7 +35,35 @@ pub data Clue { dish: Dish, dots: Dots, look: Look }
 
 // A dish that's left dry is no clue.
 pub fn observe(night: Night, dish: Dish, dots: Dots) -> Clue? {
+  // Every groove leads to its dish, so no drop is lost on the way.
+  claim (result is none) == (every groove in 0..channels[dish].width { dots[groove] is none })
+  claim if result is some(clue) {
+    clue.dish == dish and clue.dots == dots and pour(night, dish, dots).dish() == clue.look
+  }
+
   Clue { dish, dots, look: try pour(night, dish, dots).dish() }
+}
+
+// A dish never misleads. It fizzes, or shows a dye, just if one of the meetings above it had that
+// reaction, and it holds a compound only if one of them made it.
+pub proof fn a_dish_shows_its_reactions(night: Night, dish: Dish, dots: Dots, look: Look) {
+  require pour(night, dish, dots).dish() == look
+
+  spec cascade = pour(night, dish, dots)
+  claim look.is_fizzing == has_had(night.book, cascade, :fizz)
+  claim (look.color is :red | :orange | :violet | :brown)
+    == has_had(night.book, cascade, :turn(:red))
+  claim (look.color is :yellow | :orange | :green | :brown)
+    == has_had(night.book, cascade, :turn(:yellow))
+  claim (look.color is :blue | :green | :violet | :brown)
+    == has_had(night.book, cascade, :turn(:blue))
+  claim if look.compound is some(made) { has_had(night.book, cascade, :make(made)) }
+}
+
+spec fn has_had(book: Book, cascade: Cascade, reaction: Reaction) -> Bool {
+  cascade.reaction(book, 0) == reaction
+    or cascade.reaction(book, 1) == reaction
+    or cascade.reaction(book, 2) == reaction
 }
 
 // The bottles that went into the dish, once each, from left to right.

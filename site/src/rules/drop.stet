@@ -63,6 +63,17 @@ table mix(has_red: Bool, has_yellow: Bool, has_blue: Bool) -> Color {
 pub data Look { color: Color = :clear, is_fizzing: Bool = false, compound: Compound? = none }
 
 pub fn Drop.look(self) -> Look {
+  // Dyes mix like paint, so a color tells just which dyes are in it.
+  claim @has_red == (result.color is :red | :orange | :violet | :brown)
+  claim @has_yellow == (result.color is :yellow | :orange | :green | :brown)
+  claim @has_blue == (result.color is :blue | :green | :violet | :brown)
+  claim result.is_fizzing == @is_fizzing
+  claim if @substance is :pearl | :quartz | :star {
+    result.compound == @substance
+  } else {
+    result.compound is none
+  }
+
   Look {
     color: mix(@has_red, @has_yellow, @has_blue),
     is_fizzing: @is_fizzing,
