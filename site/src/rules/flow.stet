@@ -25,7 +25,12 @@ const longest_frame_ms = 250
 
 pub type Flow { ticks: Int } where 0 <= ticks <= end
 
-pub fn Flow.new() -> Flow { Flow { ticks: 0 } }
+pub fn Flow.new() -> Flow {
+  claim result.leg() == 0
+
+  Flow { ticks: 0 }
+}
+
 pub fn Flow.finished() -> Flow { Flow { ticks: end } }
 
 pub fn Flow.leg(self) -> Int { @ticks / leg_ticks }
@@ -51,9 +56,13 @@ pub type Glimpse {
   pub readonly flow: Flow,
   pub readonly is_frosted: Bool,
 }
+  claim @reactions.size == stage_count
 
 pub fn Glimpse.new(book: Book, cascade: Cascade, flow: Flow, is_frosted: Bool) -> Glimpse {
-  claim result.cascade == cascade
+  claim result.cascade == cascade and result.flow == flow and result.is_frosted == is_frosted
+  claim every stage: Stage {
+    is_frosted or result.reaction(stage) == cascade.reaction(book, stage)
+  }
 
   reactions = List.filled_by(stage_count, stage => cascade.reaction(book, stage))
   Glimpse { cascade, reactions, flow, is_frosted }
@@ -61,13 +70,26 @@ pub fn Glimpse.new(book: Book, cascade: Cascade, flow: Flow, is_frosted: Bool) -
 
 // The color that a drop leaves along one leg of a groove. It's none if no drop goes that way.
 pub fn Glimpse.trail(self, groove: Groove, leg: Int) -> Color? {
+  require 0 <= leg <= stage_count
   claim if @is_frosted { result is none or result == Color.clear }
+  claim match @cascade.rows[leg][groove] {
+    some(real) => result is some(color) and (@is_frosted or color == real.look().color)
+    none => result is none
+  }
 
   passing = try @cascade.rows[leg][groove]
   if @is_frosted { :clear } else { passing.look().color }
 }
 
-pub fn Glimpse.has_meeting(self, stage: Stage) -> Bool { @cascade.meeting(stage) is not none }
+pub fn Glimpse.has_meeting(self, stage: Stage) -> Bool {
+  // A meeting is shown just where two trails run into a junction.
+  claim result
+    == (@cascade.channel.junctions[stage] is some(here)
+      and @trail(here.deep, stage) is not none
+      and @trail(here.side, stage) is not none)
+
+  @cascade.meeting(stage) is not none
+}
 
 pub fn Glimpse.reaction(self, stage: Stage) -> Reaction? {
   claim if @is_frosted { result is none }
@@ -79,6 +101,13 @@ pub fn Glimpse.reaction(self, stage: Stage) -> Reaction? {
 pub fn Glimpse.drop_in(self, groove: Groove) -> Look? {
   claim if @is_frosted and @flow.leg() < stage_count { result is none or result == Look {} }
 
+  // Frost never hides where the drops are, and without it each is shown as it is.
+  claim if @flow.leg() <= stage_count and @cascade.rows[@flow.leg()][groove] is some(real) {
+    result == real.look() or (@is_frosted and result == Look {})
+  } else {
+    result is none
+  }
+
   if @flow.has_landed() { return none }
   running = try @cascade.rows[@flow.leg()][groove]
   if @is_frosted and @flow.ticks < frost_end { Look {} } else { running.look() }
@@ -87,7 +116,7 @@ pub fn Glimpse.drop_in(self, groove: Groove) -> Look? {
 pub fn Glimpse.dish(self) -> Look? {
   // However the flow got to its end, it shows the dish that was worked out at the start.
   claim if @flow.is_finished() { result == @cascade.dish() }
-  claim if @flow.leg() <= stage_count { result is none }
+  claim if @flow.leg() <= stage_count { result is none } else { result == @cascade.dish() }
 
   if @flow.has_landed() { @cascade.dish() } else { none }
 }
