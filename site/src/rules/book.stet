@@ -24,6 +24,16 @@ fn cell(a: Substance, b: Substance) -> Int {
 }
 
 pub fn Draft.write(edit self, a: Substance, b: Substance, reaction: Reaction) {
+  claim every x: Substance {
+    every y: Substance {
+      if a != b and ((x, y) == (a, b) or (x, y) == (b, a)) {
+        @reaction(x, y) == reaction
+      } else {
+        @reaction(x, y) == (old self).reaction(x, y)
+      }
+    }
+  }
+
   @cells[cell(a, b)] = reaction
 }
 
@@ -46,16 +56,67 @@ fn Draft.exposes_trade(self, a: Substance, b: Substance, x: Substance, y: Substa
 }
 
 fn Draft.tells_apart(self, a: Substance, b: Substance) -> Bool {
+  claim a == b or result == not @are_twins(a, b)
+
+  proof only_twins_trade_unnoticed(self, a, b)
   Substance.all.any(x => Substance.all.any(y => @exposes_trade(a, b, x, y)))
 }
 
 // Twins are two substances that could trade names without changing any reaction.
 pub fn Draft.has_twins(self) -> Bool {
+  claim result == any a: Substance {
+    any b: Substance { a != b and @are_twins(a, b) }
+  }
+
   Substance.all.any(a => Substance.all.any(b => a != b and not @tells_apart(a, b)))
+}
+
+// This says what twins are without renaming anything, so that it shares no slip with the check.
+// They react alike with every third substance, and neither is made by any other pair.
+spec fn Draft.are_twins(self, a: Substance, b: Substance) -> Bool {
+  not makes_either(@reaction(a, b), a, b) and every x: Substance {
+    if x != a and x != b {
+      are_alike(@reaction(a, x), @reaction(b, x), a, b)
+        and every y: Substance { y == a or y == b or not makes_either(@reaction(x, y), a, b) }
+    }
+  }
+}
+
+spec fn makes_either(reaction: Reaction?, a: Substance, b: Substance) -> Bool {
+  reaction is some(:make(made)) and (made == a or made == b)
+}
+
+// Where one reaction makes one of the twins, the other has to make the other.
+spec fn are_alike(first: Reaction?, second: Reaction?, a: Substance, b: Substance) -> Bool {
+  if makes_either(first, a, b) {
+    makes_either(second, a, b) and first != second
+  } else {
+    first == second
+  }
+}
+
+proof fn only_twins_trade_unnoticed(draft: Draft, a: Substance, b: Substance) {
+  spec is_unnoticed = every x: Substance {
+    every y: Substance { not draft.exposes_trade(a, b, x, y) }
+  }
+
+  claim a == b or is_unnoticed == draft.are_twins(a, b)
+
+  prove every x: Substance {
+    every y: Substance { draft.reaction(x, y) == draft.reaction(y, x) }
+  }
+
+  if a != b and is_unnoticed {
+    prove not draft.exposes_trade(a, b, a, b)
+    prove every x: Substance { not draft.exposes_trade(a, b, a, x) }
+  }
 }
 
 pub type Book { draft: Draft }
   claim not @draft.has_twins()
+  claim every a: Substance {
+    every b: Substance { a == b or not @draft.are_twins(a, b) }
+  }
 
 // This is the only way to get a Book.
 pub fn bind(draft: Draft) -> Book? {
