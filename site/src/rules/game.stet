@@ -32,6 +32,9 @@ pub type Game {
 pub Game is Json
 
 pub fn Game.new() -> Game {
+  claim not result.was_helped and not result.is_over
+  claim every pane: Pane { not result.is_spent(pane) }
+
   Game { dots: [no_dots; dish_count], spent: [false; 3], notes: Notes() }
 }
 
@@ -64,6 +67,14 @@ pub fn Game.play(edit self, move: Move) {
       == ((old self).is_spent(pane)
         or (move == Move.release(pane) and (old self).can_release(pane)))
   }
+
+  // A hint stays counted, and nothing else counts as one.
+  claim @was_helped == (old @was_helped or (move is :take_hint(_) and not old @is_over))
+
+  // Only handing in a full set of labels ends the game, and those are the labels that are judged.
+  spec is_handed_in = move is :hand_in and (old @notes).labels.all(label => label is not none)
+  claim @is_over == (old @is_over or is_handed_in)
+  claim (move is :mark(_, _, _) | :peel_labels | :take_hint(_)) or @notes == old @notes
 
   if @is_over { return }
   match move {

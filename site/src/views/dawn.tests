@@ -49,6 +49,23 @@ test "hints alone can finish a proved night, but they and a third pane each cost
   expect seals(tab) == ["Truth", "Proof"]
 }
 
+test "a hint still costs its seal once it's been rubbed out, in a tab that never heard of it" {
+  tab = open_game()
+  prove_in_two_panes(tab)
+  unhelped = tab.stored(:local, "diary") else panic("a game was played")
+  tab.click("Ask for a hint")
+  helped = tab.stored(:local, "diary") else panic("a game was played")
+  tab.store(:local, "diary", unhelped)
+  tab.reload()
+  tab.store(:local, "diary", helped, is_heard: false)
+  tab.type("Label of bottle 8", "Hush")
+  tab.click("Peel labels")
+  label_all(tab, true_labels)
+  tab.click("Hand in labels (8 of 8)")
+  expect tab.is_visible("8 of 8 right: Adept")
+  expect seals(tab) == ["Truth", "Proof", "Thrift"]
+}
+
 test "a guess is questioned first, and a lucky one earns neither Proof nor Thrift" {
   tab = open_game()
   label_all(tab, true_labels[..7])
