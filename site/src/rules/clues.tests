@@ -1,4 +1,5 @@
 import random
+import ./notes { Mark }
 import ./sample { sample_book }
 
 const red_pair = Clue { dish: 0, dots: [0, 1, none, none], look: Look { color: :red } }
@@ -47,6 +48,73 @@ test "the truth is never ruled out" (number: u16, all_dots: [Dots; 9]) {
   }
 
   expect search(night.book, found, bottles, notes).has(truth(night))
+}
+
+// The plain model of the search: every way to give these bottles different essences, with nothing
+// ruled out on the way.
+fn all_labelings(chosen: [Bottle]) -> List<Labels> {
+  bottle = chosen.first() else return [[none; bottle_count]]
+  var all = List<Labels>()
+  for rest in all_labelings(chosen[1..]) {
+    for essence in essences {
+      var labels = rest
+      labels[bottle] = essence
+      if not rest.has(essence) { all.push(labels) }
+    }
+  }
+
+  all
+}
+
+fn would_give(book: Book, labels: Labels, clue: Clue) -> Bool {
+  var top: Row = [none; most_grooves]
+  for groove, dot in clue.dots {
+    top[groove] = labels[dot else continue].map(substance => Drop { substance })
+  }
+
+  channels[clue.dish].run(book, top).dish() == clue.look
+}
+
+// This goes by the marks in the grid, as a player would.
+fn clashes(notes: Notes, labels: Labels) -> Bool {
+  bottles.any(bottle => {
+    essence = labels[bottle] else return false
+    notes.mark(bottle, essence) == :crossed
+      or essences.any(other => other != essence and notes.mark(bottle, other) == :labeled)
+      or bottles.any(other => other != bottle and notes.mark(other, essence) == :labeled)
+  })
+}
+
+fn is_reordering(found: [Labels], expected: [Labels]) -> Bool {
+  found.size == expected.size and Set.of(found) == Set.of(expected)
+}
+
+test "a dish's readings are those that trying every one finds" (
+  number: u16,
+  dish: Dish,
+  dots: Dots,
+  marks: [(Bottle, Essence, Mark); 4],
+) {
+  night = Night(number)
+  clue = observe(night, dish, dots) else return
+  var notes = Notes()
+  for (bottle, essence, mark) in marks { notes.set_mark(bottle, essence, mark) }
+  expected = all_labelings(bottles.filter(bottle => dots.has(bottle)))
+    .filter(labels => would_give(night.book, labels, clue) and not clashes(notes, labels))
+  expect is_reordering(clue.readings(night.book, notes), expected)
+}
+
+test "the solutions are those that trying every shelf finds" (number: u16, all_dots: [Dots?; 9]) {
+  night = Night(number)
+  var found = List<Clue>()
+  for dish, dots in all_dots {
+    found.push(observe(night, dish, dots else continue) else continue)
+  }
+
+  expected =
+    all_labelings(bottles).filter(labels => found.all(clue => would_give(night.book, labels, clue)))
+  expect expected.has(truth(night))
+  expect is_reordering(solutions(night.book, found), expected)
 }
 
 fn random_dots(dish: Dish, edit rng: random.Rng) -> Dots {
