@@ -9,6 +9,8 @@ import ./notes { Labels, Notes }
 import ./panes { Dish, channels }
 import ./substance { Essence, essences }
 
+part search
+
 // What really happens to these dots.
 pub fn pour(night: Night, dish: Dish, dots: Dots) -> Cascade {
   claim every groove in 0..most_grooves {
@@ -31,7 +33,7 @@ fn run(book: Book, dish: Dish, dots: Dots, content_of: fn(Bottle) -> Essence) ->
 }
 
 // Which bottles were dotted above a dish, and what was found in it.
-pub data Clue { dish: Dish, dots: Dots, look: Look }
+pub data Clue { dish: Dish, dots: Dots, look: Look } where dots != [none; most_grooves]
 
 // A dish that's left dry is no clue.
 pub fn observe(night: Night, dish: Dish, dots: Dots) -> Clue? {
@@ -67,9 +69,17 @@ spec fn has_had(book: Book, cascade: Cascade, reaction: Reaction) -> Bool {
 }
 
 // The bottles that went into the dish, once each, from left to right.
-pub fn Clue.bottles(self) -> List<Bottle> { distinct(@dots.filter_map(dot => dot)) }
+pub fn Clue.bottles(self) -> List<Bottle> {
+  claim every bottle: Bottle { result.has(bottle) == @dots.has(bottle) }
+  claim result.all_distinct(bottle => bottle)
+
+  distinct(@dots.filter_map(dot => dot))
+}
 
 fn distinct(repeated: [Bottle]) -> List<Bottle> {
+  claim every bottle: Bottle { result.has(bottle) == repeated.has(bottle) }
+  claim result.all_distinct(bottle => bottle)
+
   var found = List<Bottle>()
   for bottle in repeated {
     if not found.has(bottle) { found.push(bottle) }
@@ -79,46 +89,73 @@ fn distinct(repeated: [Bottle]) -> List<Bottle> {
 }
 
 pub fn Clue.is_covered_by(self, labels: Labels) -> Bool {
+  claim result == covers(labels, self)
+
   @dots.all(dot => labels[dot else return true] is not none)
 }
 
 // What would have happened if these labels were true.
 pub fn Clue.imagine(self, book: Book, labels: Labels) -> Cascade {
+  claim result == channels[@dish].run(book, top_row(labels, @dots))
+
   run(book, @dish, @dots, bottle => labels[bottle] else panic("the labels have to cover the clue"))
+}
+
+// From here to `is_solution` is what the search has to find. It shares no code with the search but
+// the cascade and `Notes.allows`, which have claims of their own.
+spec fn covers(labels: Labels, clue: Clue) -> Bool {
+  every bottle: Bottle { not clue.dots.has(bottle) or labels[bottle] is not none }
+}
+
+spec fn drop_from(labels: Labels, dot: Bottle?) -> Drop? { Drop { substance: try labels[try dot] } }
+
+spec fn top_row(labels: Labels, dots: Dots) -> Row {
+  [
+    drop_from(labels, dots[0]),
+    drop_from(labels, dots[1]),
+    drop_from(labels, dots[2]),
+    drop_from(labels, dots[3]),
+  ]
+}
+
+spec fn explains(book: Book, labels: Labels, clue: Clue) -> Bool {
+  channels[clue.dish].run(book, top_row(labels, clue.dots)).dish() == clue.look
+}
+
+spec fn has_no_repeats(labels: Labels) -> Bool {
+  every a: Bottle {
+    every b: Bottle { a == b or labels[a] is none or labels[a] != labels[b] }
+  }
+}
+
+spec fn is_reading(book: Book, clue: Clue, notes: Notes, labels: Labels) -> Bool {
+  has_no_repeats(labels) and explains(book, labels, clue) and every bottle: Bottle {
+    match labels[bottle] {
+      some(essence) => clue.dots.has(bottle) and notes.allows(bottle, essence)
+      none => not clue.dots.has(bottle)
+    }
+  }
+}
+
+spec fn is_solution(book: Book, clues: [Clue], labels: Labels) -> Bool {
+  has_no_repeats(labels)
+    and (every bottle: Bottle { labels[bottle] is not none })
+    and every clue in clues { explains(book, labels, clue) }
 }
 
 // A reading gives an essence to each of a clue's bottles, in a way that explains the dish.
 pub fn Clue.readings(self, book: Book, notes: Notes) -> List<Labels> {
+  claim every labels: Labels { result.has(labels) == is_reading(book, self, notes, labels) }
+  claim result.all_distinct(labels => labels)
+
   search(book, [self], @bottles(), notes)
 }
 
 // Every way to label all eight bottles that explains every dish.
 pub fn solutions(book: Book, clues: [Clue]) -> List<Labels> {
+  claim every labels: Labels { result.has(labels) == is_solution(book, clues, labels) }
+  claim result.all_distinct(labels => labels)
+
   // Taking the bottles a clue at a time lets each clue rule out labels as early as it can.
   search(book, clues, distinct(clues.flat_map(clue => clue.bottles()) + bottles), Notes())
-}
-
-fn search(book: Book, clues: [Clue], order: [Bottle], notes: Notes) -> List<Labels> {
-  var found: List<Labels> = [[none; bottle_count]]
-  for bottle in order {
-    choices = essences.filter(essence => notes.allows(bottle, essence))
-    found = found.flat_map(labels => extensions(labels, bottle, choices))
-    for clue in clues {
-      if clue.dots.has(bottle) { found.retain(labels => not clue.refutes(book, labels)) }
-    }
-  }
-
-  found
-}
-
-fn extensions(labels: Labels, bottle: Bottle, choices: [Essence]) -> List<Labels> {
-  choices.filter(essence => not labels.has(essence)).map(essence => {
-    var extended = labels
-    extended[bottle] = essence
-    extended
-  })
-}
-
-fn Clue.refutes(self, book: Book, labels: Labels) -> Bool {
-  @is_covered_by(labels) and @imagine(book, labels).dish() != @look
 }

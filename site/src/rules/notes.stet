@@ -42,6 +42,12 @@ pub fn Notes.peel_labels(edit self) { @labels = [none; bottle_count] }
 
 // Whether these notes leave it open that the bottle holds this essence.
 pub fn Notes.allows(self, bottle: Bottle, essence: Essence) -> Bool {
+  // A square is open unless it's crossed, or another in its row or column is labeled.
+  claim result
+    == (@mark(bottle, essence) != :crossed
+      and (every other: Essence { other == essence or @mark(bottle, other) != :labeled })
+      and (every other: Bottle { other == bottle or @mark(other, essence) != :labeled }))
+
   if @labels[bottle] is some(label) { return label == essence }
   not @crosses[bottle][Int(essence)] and not @labels.has(essence)
 }
