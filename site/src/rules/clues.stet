@@ -4,7 +4,7 @@ import ./book { Book, Reaction }
 import ./channel { Cascade, Row, most_grooves }
 import ./drop { Drop, Look }
 import ./game { Dots }
-import ./night { Bottle, Night, bottle_count, bottles }
+import ./night { Bottle, Night, bottle_count, bottles, no_two_bottles_are_alike }
 import ./notes { Labels, Notes }
 import ./panes { Dish, channels }
 import ./substance { Essence, essences }
@@ -158,4 +158,25 @@ pub fn solutions(book: Book, clues: [Clue]) -> List<Labels> {
 
   // Taking the bottles a clue at a time lets each clue rule out labels as early as it can.
   search(book, clues, distinct(clues.flat_map(clue => clue.bottles()) + bottles), Notes())
+}
+
+// The truth is never ruled out, and nor is any shelf that would really have given the same dishes.
+pub proof fn only_the_dishes_rule_out_a_shelf(night: Night, clues: [Clue], labels: Labels) {
+  require every bottle: Bottle { labels[bottle] == night.shelf.contents[bottle] }
+
+  claim solutions(night.book, clues).has(labels)
+    == every clue in clues { observe(night, clue.dish, clue.dots) == clue }
+
+  prove every b: Bottle {
+    every a in 0..b { labels[a] != labels[b] }
+  } by {
+    no_two_bottles_are_alike(night.shelf, a, b)
+  }
+
+  prove has_no_repeats(labels)
+  prove every clue in clues {
+    explains(night.book, labels, clue) == (observe(night, clue.dish, clue.dots) == clue)
+  } by {
+    prove top_row(labels, clue.dots) == pour(night, clue.dish, clue.dots).rows[0]
+  }
 }

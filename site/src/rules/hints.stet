@@ -1,5 +1,6 @@
 // The cat's hints. They come from the solutions that the dishes leave, and not from the shelf.
-import ./night { Bottle, bottles }
+import ./clues { Clue, observe, only_the_dishes_rule_out_a_shelf }
+import ./night { Bottle, Night, bottles }
 import ./notes { Labels, Notes }
 import ./substance { Essence, essences }
 
@@ -37,11 +38,43 @@ pub fn next_hint(solutions: [Labels], notes: Notes) -> Hint? {
     }
   }
 
+  // The cat has nothing to add only if all that the notes leave open is still possible.
+  claim if result is none {
+    every bottle in bottles {
+      every essence in essences {
+        not notes.allows(bottle, essence) or any labels in solutions { labels[bottle] == essence }
+      }
+    }
+  }
+
   hint_about(try most_useful(solutions, notes), solutions)
 }
 
+// This is the harm that a bad hint would do. Whatever the notes say, the cat never rules out what a
+// bottle really holds.
+pub proof fn the_cat_never_lies(night: Night, found: [Clue], notes: Notes, hint: Hint) {
+  require every clue in found { observe(night, clue.dish, clue.dots) == clue }
+  require next_hint(clues.solutions(night.book, found), notes) == hint
+
+  claim hint.possible.has(night.shelf.contents[hint.bottle])
+
+  held = night.shelf.contents
+  truth: Labels = [held[0], held[1], held[2], held[3], held[4], held[5], held[6], held[7]]
+  only_the_dishes_rule_out_a_shelf(night, found, truth)
+}
+
+// A hint crosses out just what its bottle can't hold, and labels it if only one essence is left.
+spec fn Hint.is_written(self, notes: Notes, essence: Essence) -> Bool {
+  mark = notes.mark(@bottle, essence)
+  (mark == :crossed) != @possible.has(essence) and (@possible != [essence] or mark == :labeled)
+}
+
 pub fn Hint.write_in(self, edit notes: Notes) {
-  for essence in essences {
+  claim every essence in essences { @is_written(notes, essence) }
+
+  for at, essence in essences {
+    invariant every done in essences[..at] { @is_written(notes, done) }
+
     if not @possible.has(essence) {
       notes.set_mark(@bottle, essence, :crossed)
     } else if @possible.size == 1 {

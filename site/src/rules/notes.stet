@@ -29,6 +29,17 @@ pub fn Notes.mark(self, bottle: Bottle, essence: Essence) -> Mark {
 pub fn Notes.set_mark(edit self, bottle: Bottle, essence: Essence, mark: Mark) {
   claim @mark(bottle, essence) == mark
 
+  // No other square changes, except that a new label replaces any in its row or column.
+  claim every row: Bottle {
+    every column: Essence {
+      if (row, column) != (bottle, essence) {
+        was = (old self).mark(row, column)
+        is_replaced = was == :labeled and mark == :labeled and (row == bottle or column == essence)
+        if is_replaced { @mark(row, column) != :labeled } else { @mark(row, column) == was }
+      }
+    }
+  }
+
   @crosses[bottle][Int(essence)] = mark == :crossed
   if mark == :labeled {
     if @labels.find(essence) is some(holder) { @labels[holder] = none }
