@@ -31,7 +31,7 @@ view Page() {
         <Casement/>
         <div class="hearth">
           <Cat/>
-          if session.current.is_over { <Verdict/> } else { <Advice/> }
+          if session.revealed is some(truth) { <Verdict shelf={truth}/> } else { <Advice/> }
         </div>
       </div>
       <div class="desk">

@@ -2,13 +2,14 @@
 import ./chimes
 import ./diary
 import ./rules/channel { Groove }
-import ./rules/clues { pour }
+import ./rules/clues
 import ./rules/flow { Flow, Glimpse }
 import ./rules/game { Game, Move }
 import ./rules/hints
 import ./rules/night { Bottle, Night }
 import ./rules/notes { Labels }
 import ./rules/panes { Dish, Pane }
+import ./rules/sight
 import ./words
 
 pub live tonight = Night(diary.night_number)
@@ -20,15 +21,12 @@ pub var is_dragging = false
 
 var flows = [Flow.finished(); 3]
 
-// What's in a dish is settled when its pane is released, but isn't known until the drops land.
 live landed_panes = Pane.all.filter(
   pane => @current.is_spent(pane) and (@current.is_over or @flows[Int(pane)].has_landed())
 )
 
-pub live found = @landed_panes.flat_map(
-  pane => pane.dishes().filter_map(dish => clues.observe(@tonight, dish, @current.dots[dish]))
-)
-
+pub live found = sight.clues_found(@tonight, @current, @landed_panes)
+pub live revealed = sight.answer(@tonight, @current)
 pub live solutions = clues.solutions(@tonight.book, @found)
 pub live is_running = @flows.any(flow => not flow.has_landed())
 
@@ -67,11 +65,7 @@ pub fn ms_between(last_frame: F64, now: F64) -> Size {
 }
 
 pub fn glimpses_of(pane: Pane) -> List<Glimpse> {
-  if not @current.is_spent(pane) { return [] }
-  pane.dishes().map(dish => {
-    cascade = pour(@tonight, dish, @current.dots[dish])
-    Glimpse(@tonight.book, cascade, @flows[Int(pane)], not @current.is_over)
-  })
+  pane.dishes().filter_map(dish => sight.glimpse_of(@tonight, @current, dish, @flows[Int(pane)]))
 }
 
 pub fn release(pane: Pane) {

@@ -12,7 +12,7 @@ import ./substance { Essence, essences }
 part search
 
 // What really happens to these dots.
-pub fn pour(night: Night, dish: Dish, dots: Dots) -> Cascade {
+internal fn pour(night: Night, dish: Dish, dots: Dots) -> Cascade {
   claim every groove in 0..most_grooves {
     result.rows[0][groove]
       == dots[groove].map(bottle => Drop { substance: night.shelf.contents[bottle] })
@@ -36,7 +36,7 @@ fn run(book: Book, dish: Dish, dots: Dots, content_of: fn(Bottle) -> Essence) ->
 pub data Clue { dish: Dish, dots: Dots, look: Look } where dots != [none; most_grooves]
 
 // A dish that's left dry is no clue.
-pub fn observe(night: Night, dish: Dish, dots: Dots) -> Clue? {
+internal fn observe(night: Night, dish: Dish, dots: Dots) -> Clue? {
   // Every groove leads to its dish, so no drop is lost on the way.
   claim (result is none) == (every groove in 0..channels[dish].width { dots[groove] is none })
   claim if result is some(clue) {

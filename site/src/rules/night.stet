@@ -29,7 +29,8 @@ pub proof fn no_two_bottles_are_alike(shelf: Shelf, a: Bottle, b: Bottle) {
   if shelf.contents[a] == shelf.contents[b] { count_of_repeated(shelf.contents, a, b) }
 }
 
-pub data Night { book: Book, shelf: Shelf }
+// The page learns of the shelf only through sight.stet.
+pub type Night { pub book: Book, internal shelf: Shelf }
 
 pub fn Night.new(number: Int) -> Night {
   var rng = random.new(number)

@@ -2,7 +2,7 @@
 import icons { Icon }
 import widgets/dialog
 import ../diary
-import ../rules/night { bottle_count }
+import ../rules/night { Shelf, bottle_count }
 import ../rules/verdict { Seal, count_right, rank, seals_earned }
 import ../session
 
@@ -45,9 +45,9 @@ pub view HandIn() {
   </button>
 }
 
-pub view Verdict() {
-  live seals = seals_earned(session.tonight.shelf, session.current, session.solutions.size)
-  live right = count_right(session.tonight.shelf, session.current)
+pub view Verdict(shelf: Shelf) {
+  live seals = seals_earned(shelf, session.current, session.solutions.size)
+  live right = count_right(shelf, session.current)
 
   <div class="speech">
     <div class="row">

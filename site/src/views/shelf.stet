@@ -1,6 +1,6 @@
 // The eight bottles, and the tags under them.
 import ../rules/night { Bottle, bottles }
-import ../rules/substance { essences }
+import ../rules/substance { Essence, essences }
 import ../session
 
 // The bottles differ only in shape, which says nothing about what's in them.
@@ -30,7 +30,11 @@ pub view Shelf() {
         >
           <Flask bottle={bottle}/>
         </button>
-        if session.current.is_over { <TrueTag bottle={bottle}/> } else { <Tag bottle={bottle}/> }
+        if session.revealed is some(shelf) {
+          <TrueTag bottle={bottle} truth={shelf.contents[bottle]}/>
+        } else {
+          <Tag bottle={bottle}/>
+        }
       </li>
     }
   </ul>
@@ -75,12 +79,11 @@ view Tag(bottle: Bottle) {
 }
 
 // At dawn a tag shows the truth, under the player's label if that was wrong.
-view TrueTag(bottle: Bottle) {
-  live truth = session.tonight.shelf.contents[bottle]
+view TrueTag(bottle: Bottle, truth: Essence) {
   live label = session.current.notes.labels[bottle]
 
-  <span class="tag true" class.corrected={@label != @truth}>
-    if @label != @truth { <del>"{@label?.title else "?"} "</del> }
-    {@truth.title}
+  <span class="tag true" class.corrected={@label != truth}>
+    if @label != truth { <del>"{@label?.title else "?"} "</del> }
+    {truth.title}
   </span>
 }
