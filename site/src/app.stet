@@ -11,6 +11,8 @@ import ./views/masthead { Masthead }
 import ./views/notebook { Notebook }
 import ./views/shelf { Shelf }
 
+with session.Meddler = session.Nobody {}
+
 const bottle_keys = bottles.map(bottle => shortcuts.Command {
   id: bottle,
   label: "Pick up bottle {bottle + 1}",

@@ -12,7 +12,19 @@ import ./rules/panes { Dish, Pane }
 import ./rules/sight
 import ./words
 
-pub live tonight = Night(diary.night_number)
+// A night's number decides both its book and its bottles. This lets a test shuffle just the
+// bottles, to see that the page doesn't give them away.
+pub port Meddler {
+  shuffle_seed() pure -> Int?
+}
+
+pub data Nobody {}
+
+pub Nobody is Meddler {
+  fn shuffle_seed(self) -> Int? { none }
+}
+
+pub live tonight = Night(diary.night_number, shuffle_seed: Meddler.shuffle_seed())
 pub live current = diary.current
 
 // The bottle that the next dot comes from.

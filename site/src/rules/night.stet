@@ -32,8 +32,10 @@ pub proof fn no_two_bottles_are_alike(shelf: Shelf, a: Bottle, b: Bottle) {
 // The page learns of the shelf only through sight.stet.
 pub type Night { pub book: Book, internal shelf: Shelf }
 
-pub fn Night.new(number: Int) -> Night {
+// Only tests give a `shuffle_seed`, to have other bottles with the same book.
+pub fn Night.new(number: Int, shuffle_seed: Int? = none) -> Night {
   var rng = random.new(number)
   book = invention.invent_book(edit rng)
+  if shuffle_seed is some(seed) { rng = random.new(seed) }
   Night { book, shelf: fill_shelf(edit rng) }
 }
