@@ -54,3 +54,13 @@ test "the cat doesn't let on that a guess is right" {
   tab.click("Hand them in")
   expect tab.texts(css(".earned b")) == ["Truth", "Wit"]
 }
+
+test "the cat says when the last pane has left some doubt" {
+  tab = open_game()
+  for dish in [0, 5, 7] { dot(tab, dish, [1, 5]) }
+  tab.click("Release the west pane")
+  release(tab, "middle")
+  expect tab.has_text(speech, "Then plan a pane")
+  release(tab, "east")
+  expect tab.has_text(speech, "That was the last pane, and some doubt remains.")
+}

@@ -47,3 +47,14 @@ test "a long cascade is told in the order that its drops meet" {
   expect tab.texts(css(".story li"))
     == ["Gloam and Brine make Pearl.", "Pearl and Ash fizz.", "Pearl and Hush turn red."]
 }
+
+test "a dish where nothing happened is a clue too" {
+  tab = open_game()
+  dot(tab, 0, [1, 4])
+  release(tab, "west")
+
+  // Ten of the 28 pairs don't react, and each could be either way round.
+  expect tab.texts(css("#dish-0 b, #dish-0 small")) == ["clear liquid", "20 readings"]
+  tab.click(css("#dish-0"))
+  expect tab.texts(css(".story li")) == ["Cinder and Ash don’t react."]
+}

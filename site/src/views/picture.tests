@@ -42,6 +42,23 @@ test "the dishes are painted in their colors, and an undotted one stays dry" {
     == ["red", "green", "nothing"]
 }
 
+test "mixed dyes are painted in the colors that they're called" {
+  tab = open_game()
+  dot(tab, 1, [5, 1, 2])
+  dot(tab, 2, [4, 1, 7, 2])
+  dot(tab, 3, [7, 5, 6])
+  tab.click("Release the west pane")
+  release(tab, "middle")
+  expect tab.texts(css(".dishes b")) == ["orange liquid", "brown liquid", "violet liquid"]
+  colors = [("west", 156.0), ("west", 260.0), ("middle", 52.0)].map(
+    ((pane, x)) => drop_color(tab, pane, x, 413.0)
+  )
+
+  // The shine on a puddle shifts its color a little, so these are in fifths.
+  expect colors.map(color => (color.r / 52, color.g / 52, color.b / 52))
+    == [(4, 2, 0), (2, 1, 0), (2, 1, 4)]
+}
+
 test "a drop that has turned red looks clear until it's below the frost" {
   tab = open_game()
   dot(tab, 0, [1, 5])
