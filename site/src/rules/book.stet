@@ -173,9 +173,5 @@ pub proof fn no_two_essences_act_alike(book: Book, a: Essence, b: Essence) {
 
   claim a == b
 
-  prove every x: Substance {
-    every y: Substance { not book.draft.exposes_trade(a, b, x, y) }
-  }
-
   prove not book.draft.tells_apart(a, b)
 }

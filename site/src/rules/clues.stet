@@ -173,10 +173,7 @@ pub proof fn only_the_dishes_rule_out_a_shelf(night: Night, clues: [Clue], label
     no_two_bottles_are_alike(night.shelf, a, b)
   }
 
-  prove has_no_repeats(labels)
   prove every clue in clues {
     explains(night.book, labels, clue) == (observe(night, clue.dish, clue.dots) == clue)
-  } by {
-    prove top_row(labels, clue.dots) == pour(night, clue.dish, clue.dots).rows[0]
   }
 }

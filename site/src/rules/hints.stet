@@ -72,9 +72,7 @@ spec fn Hint.is_written(self, notes: Notes, essence: Essence) -> Bool {
 pub fn Hint.write_in(self, edit notes: Notes) {
   claim every essence in essences { @is_written(notes, essence) }
 
-  for at, essence in essences {
-    invariant every done in essences[..at] { @is_written(notes, done) }
-
+  for essence in essences {
     if not @possible.has(essence) {
       notes.set_mark(@bottle, essence, :crossed)
     } else if @possible.size == 1 {

@@ -15,8 +15,6 @@ fn search(book: Book, clues: [Clue], order: [Bottle], notes: Notes) -> List<Labe
       found.has(labels) == fits(book, clues, order[..at], notes, labels)
     }
 
-    invariant found.all_distinct(labels => labels)
-
     proof one_more_bottle(book, clues, order[..at], order[..at + 1], bottle, notes, found)
     found = extend_all(found, bottle, notes)
     drop_refuted(book, clues, bottle, edit found)
@@ -33,7 +31,6 @@ fn extend_all(found: [Labels], bottle: Bottle, notes: Notes) -> List<Labels> {
   claim result.all_distinct(labels => labels)
 
   choices = essences.filter(essence => notes.allows(bottle, essence))
-  prove every essence: Essence { choices.has(essence) == notes.allows(bottle, essence) }
   var extended = List<Labels>()
   for at, partial in found {
     invariant every labels: Labels {
@@ -43,9 +40,6 @@ fn extend_all(found: [Labels], bottle: Bottle, notes: Notes) -> List<Labels> {
     invariant extended.all_distinct(labels => labels)
 
     prove not found[..at].has(partial)
-    prove every labels: Labels {
-      found[..at + 1].has(labels) == (found[..at].has(labels) or labels == partial)
-    }
 
     extended.append(extensions(partial, bottle, choices))
   }
@@ -143,11 +137,11 @@ proof fn one_more_bottle(
       })
   } by {
     one_more_label(done, next, bottle, notes, labels)
+
+    // Peeling a bottle's label uncovers the clues that it's in, and leaves the others as they were.
     prove every clue in clues {
       is_refuted(book, peeled(labels, bottle), clue)
         == (not clue.dots.has(bottle) and is_refuted(book, labels, clue))
-    } by {
-      peeling_matters_to_its_own_clues(book, labels, clue, bottle)
     }
   }
 }
@@ -165,12 +159,4 @@ proof fn one_more_label(
       and notes.allows(bottle, essence)
       and not peeled(labels, bottle).has(essence)
       and labels_just(done, notes, peeled(labels, bottle)))
-}
-
-proof fn peeling_matters_to_its_own_clues(book: Book, labels: Labels, clue: Clue, bottle: Bottle) {
-  claim is_refuted(book, peeled(labels, bottle), clue)
-    == (not clue.dots.has(bottle) and is_refuted(book, labels, clue))
-
-  prove clue.dots.has(bottle)
-    or top_row(peeled(labels, bottle), clue.dots) == top_row(labels, clue.dots)
 }

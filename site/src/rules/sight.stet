@@ -70,8 +70,6 @@ pub proof fn only_the_dishes_tell(a: Night, b: Night, game: Game, landed: [Pane]
       frost_hides_all_but_the_dish(a, b, dish, game.dots[dish], flow)
     }
   }
-
-  map_same(dishes, dish => clue_in(a, game, landed, dish), dish => clue_in(b, game, landed, dish))
 }
 
 proof fn frost_hides_all_but_the_dish(a: Night, b: Night, dish: Dish, dots: Dots, flow: Flow) {
