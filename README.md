@@ -28,25 +28,56 @@ Three panes that are poorly planned can leave you guessing. The page says how ma
 
 ## What's proved
 
+The proofs are about the functions in site/src/rules, for calls that return. They stop there: what the page passes to those functions, and what it makes of their answers, is only tested.
+
+**The book and the bottles**
+
+- No book can exist in which two substances, essences or compounds, could trade names, and the check for that refuses no other book. The rule is stated a second way, which shares no code with the check but looking up a pair.
+- No shuffle of the essences' names leaves an invented book the same. The compounds keep their names in this, since they're known by sight.
 - The list of pairs that's made for each of the book's headings has just the pairs with that reaction, and every reaction has a heading.
-- A cascade starts with the contents of the bottles that were dotted. Its drops change only where grooves join, and there they change as the first rule says.
 - Each essence is in exactly one of the eight bottles.
-- No book can exist that fails the check for two substances that could trade names, and no book has two essences that every other substance treats alike.
+
+**The panes**
+
+- A cascade starts with the contents of the bottles that were dotted. Its drops change only where grooves join, and there they change as the first rule says. The reaction that's given for a meeting is the book's, for the two drops that met.
+- A drop's look has its fizz, its compound if it is one, and the color that its dyes mix to.
+- A dish is dry just if none of its grooves was dotted. It fizzes, or shows a dye, just if a meeting above it had that reaction, and holds a compound only if one made it.
 - At any speed and frame rate, an animation passes the stages in order, skips none, and ends on the dish that was worked out.
+- Without frost, the drops, trails, meetings and reactions that the painter is given are the cascade's own.
 - Until a frosted drop has passed the last stage, it's given to the painter as plain water. No reaction or colored trail is given under frost, and no dish before its drop lands.
-- No move changes a released pane or a game that's been handed in, and no two bottles carry the same label.
-- A hint lists just the essences that its bottle has in the labelings that were found. Finding those is only tested.
-- Seals are earned if and only if every label is right. Which ones is only tested.
+
+**What the player can learn**
+
+- The clues are the dishes of the panes that were released and have landed, and no others. Keeping track of which have landed is only tested.
+- Until the labels are handed in, two shelves that gave the same dishes give the same clues, and the same drops, trails and meetings at every moment, and neither is revealed. This covers the three functions in rules/sight.stet. The compiler keeps the shelf from all code outside rules/, but the proof wouldn't see a fourth function that was added there, or a new method of `Glimpse`.
+- The ways left to label the shelf are all those that explain every dish, each once, and no others. The true one is always among them.
+- A dish's readings are all the ways to label its bottles that explain it and that the notes allow, each once, and no others.
+- A hint lists just the essences that its bottle has in the ways that are left, so it never rules out the truth. It crosses out just the others, and labels the bottle if one is left. The cat has nothing to add only if every square that the notes leave open is still possible.
+
+**Moves and seals**
+
+- No move changes a released pane or a game that's been handed in, and only handing in eight labels ends a game.
+- No two bottles carry the same label. Marking a square changes no other, except that a label replaces any in its row or column.
+- A hint that's been taken stays counted, and no other move counts as one.
+- Truth is earned just if every label is right, and the other seals only with it: Proof just if one way was left, Wit just if no hint was taken, and Thrift just if Proof was earned with a clean pane. None is counted twice.
+
+## What's checked as it runs
+
+Indexes and ranges are guarded wherever the compiler can't rule out a mistake. So is that a clue has a dot, that a rehearsed reading names all of its dish's bottles, and that the book has a recipe for the example. A saved game is checked as it's read, for its shape and for a label that's on two bottles, but not for whether it was honestly played.
 
 ## What's only tested
 
-- That a book is always found, and that no larger shuffle of names leaves it the same.
-- That every groove leads to its dish, that grooves don't cross, and how dyes mix.
-- The search for readings and labelings, which is compared with counts worked out by hand, and which kept the truth in every generated game.
+- That a book is always found, and that grooves don't cross.
+- That the whole page, with its readings, hints and questions, is the same for two shelves that give the same dishes. Three scenes are played with one such pair, and the canvas is compared at a few points.
+- That nights stay as they are. The books and bottles of the first 1,000 are pinned, with 161 far ones, 900 dishes and a saved game.
 - That three panes are enough. A simple planner is certain of every label on each of the first 40 nights.
+- Which bottle a hint is about, whether it's called a mistake, and that the page counts each hint that it tells.
+- The order of the readings, the count of right labels, and the rank.
 - All that the page prints, paints and does: the book, the dishes, the frost, the three speeds, hints, the verdict, reloading, several tabs, damaged storage and small screens.
 
-No test listens to the chimes.
+Tests also compare the search with trying every labeling, and the check for twins with really trading two names.
+
+No test listens to the chimes, looks for the sparks of a meeting on clear glass, or asks for reduced motion.
 
 ## The code
 
@@ -59,7 +90,9 @@ It's in site/src, with each file's tests beside it.
 | views/ | The markup, and its styles. |
 | session, diary | The state of the night that's being played, and what's saved. |
 
-A saved game holds only dots and notes, and its book and bottles come from the night's number. So a change to how those are invented changes every saved game and shared link. A page test pins the first night's book.
+A saved game holds only dots and notes, and its book and bottles come from the night's number. So a change to how those are invented changes every saved game and shared link. The tests in rules/night.tests are there to catch that.
+
+The port `Meddler`, in session.stet, lets a test shuffle the bottles and keep the book. The real page never does.
 
 The page uses Stet's look, icons, dialogs, shortcuts and data table. It leaves these parts:
 
