@@ -1,0 +1,22 @@
+import test_tabs { css }
+import ../steps { dot, label_all, open_game, tags }
+
+with test_tabs
+
+test "going down a tag's list with the arrows leaves the other labels and the crosses alone" {
+  tab = open_game()
+  label_all(tab, ["Ash", "Brine", "Cinder"])
+  tab.click("Cross out")
+  tab.click("Bottle 4 as Ash: blank")
+  tab.focus("Label of bottle 4")
+  for _ in 0..5 { tab.press("down") }
+  expect tags(tab)[..3] == ["ash", "brine", "cinder"]
+  expect tab.is_visible("Bottle 4 as Ash: crossed")
+}
+
+test "a number picks up its bottle just after a tag has been used" {
+  tab = open_game()
+  label_all(tab, ["Echo"])
+  dot(tab, 0, [7])
+  expect tab.texts(css(".dotted")) == ["7"]
+}
