@@ -1,5 +1,5 @@
-import test_tabs { css, open_tab, wait }
-import ./steps { dot, dot_west_pane, inlet, open_game, release }
+import test_tabs { BrowserTab, css, open_tab, wait }
+import ./steps { dot, dot_west_pane, inlet, label_all, open_game, release }
 
 with test_tabs
 
@@ -44,4 +44,50 @@ test "clicking at random in the middle of a game breaks nothing" {
   dot_west_pane(tab)
   release(tab, "west")
   tab.run_random_steps(40)
+}
+
+// Tabs through the whole page in the middle of a game, and stops at the first control of each
+// style.
+fn at_each_kind_of_control(try_keys: fn(BrowserTab)) {
+  tab = open_game()
+  dot(tab, 0, [1, 5])
+  dot(tab, 3, [2])
+  release(tab, "west")
+  label_all(tab, ["Ash", "Brine"])
+  tab.click("Cross out")
+  tab.click("Bottle 3 as Ash: blank")
+
+  var styles = Set<Text>()
+  tab.focus("Night 2")
+  loop {
+    style = tab.attribute(css(":focus"), "class") else ""
+    if not styles.has(style) { try_keys(tab) }
+    styles.add(style)
+    if tab.is_focused(css(".square:last-child")) { return }
+    tab.press("tab")
+  }
+}
+
+test "the keys that only move about change nothing in the game, whichever control has the focus" {
+  set_time_limit(2m)
+  at_each_kind_of_control(tab => {
+    saved = tab.stored(:local, "diary")
+    for key in ["down", "down", "up", "right", "left", "end", "home", "pagedown", "pageup"] {
+      tab.press(key)
+      expect tab.stored(:local, "diary") == saved
+    }
+
+    tab.press("escape")
+    expect tab.stored(:local, "diary") == saved
+  })
+}
+
+test "a number picks up its bottle, whichever control has the focus" {
+  set_time_limit(2m)
+  at_each_kind_of_control(tab => {
+    for number in [3, 8] {
+      tab.press("{number}")
+      expect tab.attribute("Bottle {number}", "aria-pressed") == "true"
+    }
+  })
 }
