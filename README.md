@@ -94,10 +94,9 @@ A saved game holds only dots and notes, and its book and bottles come from the n
 
 The port `Meddler`, in session.stet, lets a test shuffle the bottles and keep the book. The real page never does.
 
-The page uses Stet's look, icons, dialogs, shortcuts and data table. It leaves these parts:
+The page uses Stet's look, icons, dialogs, menus, shortcuts and data table. It leaves these parts:
 
 - The notes aren't a data table, since they're a fixed board of 64 toggles with nothing to sort or type. Nor is the book, which is a list of pairs under headings.
-- The tags are plain selects and not menus, since their options need no markup.
 - Dragging a bottle doesn't use extra/sortable, since the bottle stays on its shelf and nothing is reordered.
 - On a phone the panes are swiped and aren't tabs, since they're one picture.
 - The cat's words aren't toasts or tooltips, since they have to stay while you think.

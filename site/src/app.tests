@@ -69,7 +69,7 @@ fn at_each_kind_of_control(try_keys: fn(BrowserTab)) {
 }
 
 test "the keys that only move about change nothing in the game, whichever control has the focus" {
-  set_time_limit(2m)
+  set_time_limit(4m)
   at_each_kind_of_control(tab => {
     saved = tab.stored(:local, "diary")
     for key in ["down", "down", "up", "right", "left", "end", "home", "pagedown", "pageup"] {
@@ -83,7 +83,7 @@ test "the keys that only move about change nothing in the game, whichever contro
 }
 
 test "a number picks up its bottle, whichever control has the focus" {
-  set_time_limit(2m)
+  set_time_limit(4m)
   at_each_kind_of_control(tab => {
     for number in [3, 8] {
       tab.press("{number}")

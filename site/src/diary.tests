@@ -1,12 +1,14 @@
 import test_tabs { css, wait }
-import ./steps { dot, dot_west_pane, inlet, label_all, open_game, release, tags, west_dishes }
+import ./steps {
+  dot, dot_west_pane, inlet, label, label_all, open_game, release, tags, west_dishes,
+}
 
 with test_tabs
 
 test "reloading while the drops run keeps the result and the notes, and doesn't give the pane back" {
   tab = open_game()
   tab.click("Slow")
-  tab.type("Label of bottle 2", "Echo")
+  label(tab, 2, "Echo")
   dot_west_pane(tab)
   tab.click("Release the west pane")
   wait(1s)

@@ -1,5 +1,5 @@
 // Steps that the page tests share.
-import test_tabs { BrowserTab, TestColor, css, open_tab, wait }
+import test_tabs { BrowserTab, TestColor, css, open_tab, role, wait }
 
 // A low frame rate keeps the tests quick.
 pub fn open_game(address: Str = "/") -> BrowserTab {
@@ -54,12 +54,19 @@ pub fn hue(color: TestColor) -> Str {
   }
 }
 
+pub fn tag(number: Int) -> Text { css("#tag-{number - 1}") }
+
 pub fn tags(tab: BrowserTab) -> List<Text> {
-  List.filled_by(8, i => tab.value("Label of bottle {i + 1}"))
+  tab.texts(css("button.tag")).map(text => if text == "?" { "" } else { text.lower_ascii() })
+}
+
+pub fn label(tab: BrowserTab, number: Int, name: Str) {
+  tab.click(tag(number))
+  tab.click(role(:menuitemradio, name))
 }
 
 pub const true_labels = ["Ash", "Fable", "Gloam", "Echo", "Dusk", "Brine", "Cinder", "Hush"]
 
 pub fn label_all(tab: BrowserTab, names: [Str]) {
-  for i, name in names { tab.type("Label of bottle {i + 1}", name) }
+  for i, name in names { label(tab, i + 1, name) }
 }

@@ -1,5 +1,5 @@
 import test_tabs { css, wait }
-import ../steps { dot, label_all, open_game, release, tags, true_labels }
+import ../steps { dot, label, label_all, open_game, release, tags, true_labels }
 
 with test_tabs
 
@@ -22,12 +22,12 @@ test "a hint corrects a wrong label, and goes away once the notes change" {
   tab = open_game()
   dot(tab, 0, [1, 5])
   release(tab, "west")
-  tab.type("Label of bottle 5", "Hush")
+  label(tab, 5, "Hush")
   tab.click("Ask for a hint")
   expect tab.has_text(speech, "mistake in your notes")
   expect tab.has_text(speech, "bottle 5 can only be Ash, Cinder, Dusk or Fable.")
   expect tags(tab)[4] == "" and tab.count(css(".crossed")) == 4
-  tab.type("Label of bottle 5", "Dusk")
+  label(tab, 5, "Dusk")
   expect tab.has_text(speech, "Click a dish")
 }
 

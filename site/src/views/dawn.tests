@@ -1,7 +1,7 @@
 import test_tabs { BrowserTab, css, wait }
 import ../paint/layout { course_of }
 import ../steps {
-  dot, dot_west_pane, drop_color, hue, inlet, label_all, open_game, release, true_labels,
+  dot, dot_west_pane, drop_color, hue, inlet, label, label_all, open_game, release, true_labels,
 }
 
 with test_tabs
@@ -58,7 +58,7 @@ test "a hint still costs its seal once it's been rubbed out, in a tab that never
   tab.store(:local, "diary", unhelped)
   tab.reload()
   tab.store(:local, "diary", helped, is_heard: false)
-  tab.type("Label of bottle 8", "Hush")
+  label(tab, 8, "Hush")
   tab.click("Peel labels")
   label_all(tab, true_labels)
   tab.click("Hand in labels (8 of 8)")
@@ -70,7 +70,7 @@ test "a guess is questioned first, and a lucky one earns neither Proof nor Thrif
   tab = open_game()
   label_all(tab, true_labels[..7])
   expect tab.is_disabled("Hand in labels (7 of 8)")
-  tab.type("Label of bottle 8", "Hush")
+  label(tab, 8, "Hush")
   tab.click("Hand in labels (8 of 8)")
   expect tab.has_text(css("dialog"), "you still have a clean pane")
   tab.click("Keep working")

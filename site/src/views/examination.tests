@@ -1,5 +1,5 @@
 import test_tabs { css, role }
-import ../steps { dot, dot_west_pane, open_game, release, tags }
+import ../steps { dot, dot_west_pane, label, open_game, release, tags }
 
 with test_tabs
 
@@ -25,9 +25,9 @@ test "notes narrow a dish's readings, and it says when they leave none" {
   tab = open_game()
   dot(tab, 0, [1, 5])
   release(tab, "west")
-  tab.type("Label of bottle 8", "Cinder")
+  label(tab, 8, "Cinder")
   expect tab.texts(css("#dish-0 small")) == ["2 readings"]
-  tab.type("Label of bottle 1", "Hush")
+  label(tab, 1, "Hush")
   expect tab.texts(css("#dish-0 small")) == ["notes clash"]
   tab.click(css("#dish-0"))
   expect tab.has_text(css(".summary"), "one of them is wrong. Without them, it has 6 readings.")
@@ -39,9 +39,9 @@ test "a long cascade is told in the order that its drops meet" {
   tab = open_game()
   dot_west_pane(tab)
   release(tab, "west")
-  tab.type("Label of bottle 3", "Gloam")
-  tab.type("Label of bottle 6", "Brine")
-  tab.type("Label of bottle 1", "Ash")
+  label(tab, 3, "Gloam")
+  label(tab, 6, "Brine")
+  label(tab, 1, "Ash")
   tab.click(css("#dish-2"))
   expect tab.is_visible("Dish III: fizzing red Pearl")
   expect tab.texts(css(".story li"))

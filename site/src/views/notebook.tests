@@ -1,5 +1,5 @@
 import test_tabs { css }
-import ../steps { open_game, tags }
+import ../steps { label, open_game, tags }
 
 with test_tabs
 
@@ -8,10 +8,10 @@ test "the grid and the tags show the same labels, and a label is only ever on on
   tab.click("Bottle 2 as Dusk: blank")
   expect tags(tab) == ["", "dusk", "", "", "", "", "", ""]
   expect tab.count(css(".ruled-out")) == 14
-  tab.type("Label of bottle 8", "Dusk")
+  label(tab, 8, "Dusk")
   expect tags(tab) == ["", "", "", "", "", "", "", "dusk"]
   expect tab.name_of(css(".labeled")) == "Bottle 8 as Dusk: labeled"
-  tab.type("Label of bottle 8", "?")
+  label(tab, 8, "?")
   expect tab.count(css(".labeled")) == 0
 }
 

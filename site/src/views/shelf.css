@@ -31,20 +31,17 @@ text { fill: #141c42; font-size: 19px; font-weight: 700; text-anchor: middle; }
   rotate: -1.5deg;
   border: 0;
   border-radius: 2px;
-  appearance: none;
   background: var(--parchment);
   box-shadow: 0 2px 4px #000a;
   color: var(--ink);
-  color-scheme: light;
   font-size: clamp(0.72rem, 3.2vw, 1rem);
   font-style: italic;
   font-weight: 700;
   line-height: 1.65rem;
   text-align: center;
-  text-align-last: center;
 }
 
-select.tag { cursor: pointer; }
+button.tag { justify-content: center; cursor: pointer; }
 li:nth-child(even) .tag { rotate: 1.5deg; }
 .tag.blank:not(:hover, :focus) { background: #b5a380; }
 .tag.true { background: #c9e8c4; }

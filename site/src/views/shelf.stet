@@ -1,4 +1,5 @@
 // The eight bottles, and the tags under them.
+import widgets/menus
 import ../rules/night { Bottle, bottles }
 import ../rules/substance { Essence, essences }
 import ../session
@@ -55,27 +56,33 @@ view Flask(bottle: Bottle) {
   </svg>
 }
 
+// This is a menu because a select swallows the number keys, and a plain one would also put on each
+// label that the arrow keys pass.
 view Tag(bottle: Bottle) {
   live label = session.current.notes.labels[bottle]
 
-  fn choose(name: Str) {
-    if essences.first_where(essence => essence.name == name) is some(chosen) {
-      session.play(:mark(bottle, chosen, :labeled))
-    } else if @label is some(label) {
-      session.play(:mark(bottle, label, :blank))
-    }
+  fn peel() {
+    if @label is some(label) { session.play(:mark(bottle, label, :blank)) }
   }
 
-  <select
+  <menus.Menu
     class="tag"
     class.blank={@label is none}
-    aria-label="Label of bottle {bottle + 1}"
-    value={@label?.name else ""}
-    on.change={choose(value)}
+    id="tag-{bottle}"
+    aria-label="Label of bottle {bottle + 1}: {@label?.title else "none"}"
+    popup_label="Essences"
   >
-    <option value="">"?"</option>
-    for essence in essences { <option value={essence.name}>{essence.title}</option> }
-  </select>
+    view label() { {@label?.title else "?"} }
+    <menus.RadioItem checked={@label is none} on.click={peel()}>"?"</menus.RadioItem>
+    for essence in essences {
+      <menus.RadioItem
+        checked={@label == essence}
+        on.click={session.play(:mark(bottle, essence, :labeled))}
+      >
+        {essence.title}
+      </menus.RadioItem>
+    }
+  </menus.Menu>
 }
 
 // At dawn a tag shows the truth, under the player's label if that was wrong.

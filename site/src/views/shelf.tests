@@ -1,5 +1,5 @@
 import test_tabs { css }
-import ../steps { dot, label_all, open_game, tags }
+import ../steps { dot, label_all, open_game, tag, tags }
 
 with test_tabs
 
@@ -8,7 +8,7 @@ test "going down a tag's list with the arrows leaves the other labels and the cr
   label_all(tab, ["Ash", "Brine", "Cinder"])
   tab.click("Cross out")
   tab.click("Bottle 4 as Ash: blank")
-  tab.focus("Label of bottle 4")
+  tab.focus(tag(4))
   for _ in 0..5 { tab.press("down") }
   expect tags(tab)[..3] == ["ash", "brine", "cinder"]
   expect tab.is_visible("Bottle 4 as Ash: crossed")
@@ -19,4 +19,14 @@ test "a number picks up its bottle just after a tag has been used" {
   label_all(tab, ["Echo"])
   dot(tab, 0, [7])
   expect tab.texts(css(".dotted")) == ["7"]
+}
+
+test "a tag is filled in by the arrows or a first letter, and then Enter" {
+  tab = open_game()
+  tab.focus(tag(4))
+  for key in ["down", "down", "down", "enter"] { tab.press(key) }
+  tab.focus(tag(6))
+  for key in ["enter", "g", "enter"] { tab.press(key) }
+  expect tags(tab) == ["", "", "", "brine", "", "gloam", "", ""]
+  expect tab.name_of(tag(6)) == "Label of bottle 6: Gloam"
 }
