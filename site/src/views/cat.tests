@@ -64,3 +64,20 @@ test "the cat says when the last pane has left some doubt" {
   release(tab, "east")
   expect tab.has_text(speech, "That was the last pane, and some doubt remains.")
 }
+
+// Ash and Fable are each in a red pair, but not in the same one.
+test "the cat says when two labels can't both be right, and that costs no seal" {
+  tab = open_game()
+  dot(tab, 0, [1, 5])
+  release(tab, "west")
+  label(tab, 1, "Ash")
+  label(tab, 5, "Fable")
+  expect tab.texts(css("#dish-0 small")) == ["notes clash"]
+  tab.click("Ask for a hint")
+  expect tab.has_text(speech, "Your notes can’t all be right")
+  expect tags(tab) == ["ash", "", "", "", "fable", "", "", ""]
+  label_all(tab, true_labels)
+  tab.click("Hand in labels (8 of 8)")
+  tab.click("Hand them in")
+  expect tab.texts(css(".earned b")) == ["Truth", "Wit"]
+}
