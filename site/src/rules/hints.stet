@@ -30,6 +30,17 @@ fn most_useful(solutions: [Labels], notes: Notes) -> Bottle? {
   all.filter(hint => hint.adds_to(notes)).min_by(hint => hint.possible.size)?.bottle
 }
 
+// Whether one of the ways that are left has every label in the notes, and nothing that's crossed.
+spec fn could_be_right(notes: Notes, solutions: [Labels]) -> Bool {
+  any labels in solutions {
+    every bottle: Bottle {
+      labels[bottle] is some(essence)
+        and notes.mark(bottle, essence) != :crossed
+        and (notes.labels[bottle] is none or notes.labels[bottle] == essence)
+    }
+  }
+}
+
 pub fn next_hint(solutions: [Labels], notes: Notes) -> Hint? {
   // A hint never rules out an essence that's still possible, and never offers one that isn't.
   claim if result is some(hint) {
@@ -46,6 +57,9 @@ pub fn next_hint(solutions: [Labels], notes: Notes) -> Hint? {
       }
     }
   }
+
+  // Nor does it ever pass notes that can't be right.
+  claim if result is none { could_be_right(notes, solutions) }
 
   hint_about(try most_useful(solutions, notes), solutions)
 }
