@@ -93,9 +93,9 @@ pub fn pencil_in(labels: Labels) {
 }
 
 pub fn ask_cat() {
-  hint = hints.next_hint(@solutions, @current.notes)
-  sentence = words.tell_hint(hint, @current.notes)
-  if hint is some(given) { play(:take_hint(given)) }
+  given = hints.answer(@solutions, @current.notes)
+  sentence = words.tell_answer(given, @current.notes)
+  if given is :hint(hint) { play(:take_hint(hint)) }
   @answer = (sentence, @current)
 }
 

@@ -2,7 +2,7 @@
 import ./rules/book { Book }
 import ./rules/channel { Cascade, Stage }
 import ./rules/drop { Look }
-import ./rules/hints { Hint }
+import ./rules/hints { Answer, Hint }
 import ./rules/notes { Notes }
 
 // As in "fizzing red Pearl" or "clear liquid".
@@ -37,8 +37,15 @@ pub fn tell_odds(solution_count: Int) -> Text {
   "{solution_count.with_commas()} ways to label the shelf are left."
 }
 
-pub fn tell_hint(hint: Hint?, notes: Notes) -> Text {
-  given = hint else return "I have nothing to add to your notes, so I won’t count that as a hint."
+pub fn tell_answer(answer: Answer, notes: Notes) -> Text {
+  match answer {
+    :hint(given) => tell_hint(given, notes)
+    :clash => "Your notes can’t all be right, but the dishes don’t say which is wrong. I won’t count that as a hint."
+    :nothing_to_add => "I have nothing to add to your notes, so I won’t count that as a hint."
+  }
+}
+
+fn tell_hint(given: Hint, notes: Notes) -> Text {
   opening = if given.corrects(notes) { "Tsk. There’s a mistake in your notes." } else { "Mrrp." }
   "{opening} Going by the dishes, bottle {given.bottle + 1} can only be {either(given.possible.map(essence => essence.title))}. I’ve marked it for you."
 }

@@ -7,6 +7,9 @@ import ./substance { Essence, essences }
 // All that one bottle could still hold.
 pub data Hint { bottle: Bottle, possible: List<Essence> }
 
+// In a clash the notes can't all be right, though each bottle's could be.
+pub type Answer = hint(Hint) | clash | nothing_to_add
+
 fn hint_about(bottle: Bottle, solutions: [Labels]) -> Hint {
   possible = essences.filter(essence => solutions.any(labels => labels[bottle] == essence))
   Hint { bottle, possible }
@@ -30,27 +33,37 @@ fn most_useful(solutions: [Labels], notes: Notes) -> Bottle? {
   all.filter(hint => hint.adds_to(notes)).min_by(hint => hint.possible.size)?.bottle
 }
 
-// Whether one of the ways that are left has every label in the notes, and nothing that's crossed.
+fn agree(notes: Notes, labels: Labels) -> Bool {
+  claim result == bears_out(labels, notes)
+
+  bottles.all(bottle => labels[bottle] is some(essence) and notes.allows(bottle, essence))
+}
+
+// Whether one of the ways that are left puts each label just where the notes do, and has nothing
+// that they cross out.
 spec fn could_be_right(notes: Notes, solutions: [Labels]) -> Bool {
-  any labels in solutions {
-    every bottle: Bottle {
-      labels[bottle] is some(essence)
-        and notes.mark(bottle, essence) != :crossed
-        and (notes.labels[bottle] is none or notes.labels[bottle] == essence)
-    }
+  any labels in solutions { bears_out(labels, notes) }
+}
+
+spec fn bears_out(labels: Labels, notes: Notes) -> Bool {
+  every bottle: Bottle {
+    labels[bottle] is some(essence)
+      and notes.mark(bottle, essence) != :crossed
+      and (notes.labels[bottle] is none or notes.labels[bottle] == essence)
+      and every other: Bottle { other == bottle or notes.labels[other] != essence }
   }
 }
 
-pub fn next_hint(solutions: [Labels], notes: Notes) -> Hint? {
+pub fn answer(solutions: [Labels], notes: Notes) -> Answer {
   // A hint never rules out an essence that's still possible, and never offers one that isn't.
-  claim if result is some(hint) {
+  claim if result is :hint(hint) {
     every essence in essences {
       hint.possible.has(essence) == (any labels in solutions { labels[hint.bottle] == essence })
     }
   }
 
-  // The cat has nothing to add only if all that the notes leave open is still possible.
-  claim if result is none {
+  // The cat gives no hint only if all that the notes leave open is still possible.
+  claim if result is not :hint(_) {
     every bottle in bottles {
       every essence in essences {
         not notes.allows(bottle, essence) or any labels in solutions { labels[bottle] == essence }
@@ -58,17 +71,19 @@ pub fn next_hint(solutions: [Labels], notes: Notes) -> Hint? {
     }
   }
 
-  // Nor does it ever pass notes that can't be right.
-  claim if result is none { could_be_right(notes, solutions) }
+  // It never passes notes that can't be right, and never finds a clash in those that could be.
+  claim if result is :nothing_to_add { could_be_right(notes, solutions) }
+  claim if result is :clash { not could_be_right(notes, solutions) }
 
-  hint_about(try most_useful(solutions, notes), solutions)
+  if most_useful(solutions, notes) is some(bottle) { return :hint(hint_about(bottle, solutions)) }
+  if solutions.any(labels => agree(notes, labels)) { :nothing_to_add } else { :clash }
 }
 
 // This is the harm that a bad hint would do. Whatever the notes say, the cat never rules out what a
 // bottle really holds.
 pub proof fn the_cat_never_lies(night: Night, found: [Clue], notes: Notes, hint: Hint) {
   require every clue in found { observe(night, clue.dish, clue.dots) == clue }
-  require next_hint(clues.solutions(night.book, found), notes) == hint
+  require answer(clues.solutions(night.book, found), notes) == Answer.hint(hint)
 
   claim hint.possible.has(night.shelf.contents[hint.bottle])
 
