@@ -81,3 +81,16 @@ test "the cat says when two labels can't both be right, and that costs no seal" 
   tab.click("Hand them in")
   expect tab.texts(css(".earned b")) == ["Truth", "Wit"]
 }
+
+test "having nothing to add isn't left standing once new dishes show a mistake" {
+  tab = open_game()
+  dot(tab, 0, [1, 5])
+  dot(tab, 5, [3, 6])
+  release(tab, "west")
+  label_all(tab, ["Ash", "Brine", "Cinder", "Echo", "Dusk", "Fable", "Gloam", "Hush"])
+  tab.click("Release the middle pane")
+  tab.click("Ask for a hint")
+  expect tab.has_text(speech, "nothing to add")
+  wait(6s)
+  expect tab.has_text(speech, "Those labels can’t all be right.")
+}
