@@ -94,3 +94,29 @@ test "having nothing to add isn't left standing once new dishes show a mistake" 
   wait(6s)
   expect tab.has_text(speech, "Those labels can’t all be right.")
 }
+
+type Change = drops_land | label_here | label_elsewhere | release_elsewhere
+
+// A tab that has just been opened has asked nothing, so it has only what's true now to say.
+test "once the dishes or the notes change, the cat says what it would in a new tab" {
+  set_time_limit(2m)
+  (tab, other) = (open_game(), open_game())
+  dot(tab, 0, [1, 5])
+  dot(tab, 5, [3, 6])
+  dot(tab, 7, [2, 4])
+  release(tab, "west")
+  change = each(Change.all)
+  if change == :drops_land { tab.click("Release the middle pane") }
+  tab.click("Ask for a hint")
+  expect tab.has_text(speech, "Going by the dishes")
+  match change {
+    :drops_land => {}
+    :label_here => label(tab, 8, "Hush")
+    :label_elsewhere => label(other, 8, "Hush")
+    :release_elsewhere => other.click("Release the east pane")
+  }
+
+  wait(6s)
+  other.reload()
+  expect tab.texts(speech) == other.texts(speech)
+}
