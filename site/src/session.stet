@@ -2,7 +2,7 @@
 import ./chimes
 import ./diary
 import ./rules/channel { Groove }
-import ./rules/clues
+import ./rules/clues { Clue }
 import ./rules/flow { Flow, Glimpse }
 import ./rules/game { Game, Move }
 import ./rules/hints
@@ -42,8 +42,9 @@ pub live revealed = sight.answer(@tonight, @current)
 pub live solutions = clues.solutions(@tonight.book, @found)
 pub live is_running = @flows.any(flow => not flow.has_landed())
 
-// The cat's last answer, with the game that it left. It's out of date once that has changed.
-var answer: (Text, Game)? = none
+// The cat's last answer, with the game that it left and the clues that it went by. It's out of date
+// once either has changed.
+var answer: (Text, Game, List<Clue>)? = none
 
 task leave_old_night {
   restart on diary.night_number
@@ -96,12 +97,12 @@ pub fn ask_cat() {
   given = hints.answer(@solutions, @current.notes)
   sentence = words.tell_answer(given, @current.notes)
   if given is :hint(hint) { play(:take_hint(hint)) }
-  @answer = (sentence, @current)
+  @answer = (sentence, @current, @found)
 }
 
 pub fn latest_hint() -> Text? {
-  (sentence, game) = try @answer
-  if game == @current { sentence } else { none }
+  (sentence, game, known) = try @answer
+  if game == @current and known == @found { sentence } else { none }
 }
 
 pub fn hand_in() {
