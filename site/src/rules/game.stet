@@ -3,7 +3,7 @@ import json { Json }
 import ./channel { Groove, most_grooves }
 import ./hints { Hint }
 import ./night { Bottle, bottle_count }
-import ./notes { Mark, Notes }
+import ./notes { Mark, Notes, is_marked, is_peeled }
 import ./panes { Dish, Pane, dish_count, pane_of }
 import ./substance { Essence }
 
@@ -74,7 +74,14 @@ pub fn Game.play(edit self, move: Move) {
   // Only handing in a full set of labels ends the game, and those are the labels that are judged.
   spec is_handed_in = move is :hand_in and (old @notes).labels.all(label => label is not none)
   claim @is_over == (old @is_over or is_handed_in)
-  claim (move is :mark(_, _, _) | :peel_labels | :take_hint(_)) or @notes == old @notes
+
+  // No move loses more of the notes than it has to.
+  claim old @is_over or match move {
+    :mark(bottle, essence, mark) => is_marked(old @notes, @notes, bottle, essence, mark)
+    :take_hint(hint) => hint.is_taken(old @notes, @notes)
+    :peel_labels => is_peeled(old @notes, @notes)
+    else => @notes == old @notes
+  }
 
   if @is_over { return }
   match move {

@@ -98,8 +98,24 @@ spec fn Hint.is_written(self, notes: Notes, essence: Essence) -> Bool {
   (mark == :crossed) != @possible.has(essence) and (@possible != [essence] or mark == :labeled)
 }
 
+// The other bottles keep their marks, except for a label that the hint needs for its own.
+spec fn Hint.spares_others(self, before: Notes, after: Notes) -> Bool {
+  every row: Bottle {
+    every column: Essence {
+      was = before.mark(row, column)
+      row == @bottle
+        or after.mark(row, column) == was
+        or (was == :labeled and @possible == [column])
+    }
+  }
+}
+
+pub spec fn Hint.is_taken(self, before: Notes, after: Notes) -> Bool {
+  @spares_others(before, after) and every essence in essences { @is_written(after, essence) }
+}
+
 pub fn Hint.write_in(self, edit notes: Notes) {
-  claim every essence in essences { @is_written(notes, essence) }
+  claim @is_taken(old notes, notes)
 
   for essence in essences {
     if not @possible.has(essence) {

@@ -25,20 +25,29 @@ pub fn Notes.mark(self, bottle: Bottle, essence: Essence) -> Mark {
   if @crosses[bottle][Int(essence)] { :crossed } else { :blank }
 }
 
-// There's one label for each essence, so putting it on a bottle takes it off any other.
-pub fn Notes.set_mark(edit self, bottle: Bottle, essence: Essence, mark: Mark) {
-  claim @mark(bottle, essence) == mark
-
-  // No other square changes, except that a new label replaces any in its row or column.
-  claim every row: Bottle {
+// The square has the mark, and no other changes, except that a new label replaces any in its row or
+// column.
+pub spec fn is_marked(
+  before: Notes,
+  after: Notes,
+  bottle: Bottle,
+  essence: Essence,
+  mark: Mark,
+) -> Bool {
+  after.mark(bottle, essence) == mark and every row: Bottle {
     every column: Essence {
       if (row, column) != (bottle, essence) {
-        was = (old self).mark(row, column)
+        (was, now) = (before.mark(row, column), after.mark(row, column))
         is_replaced = was == :labeled and mark == :labeled and (row == bottle or column == essence)
-        if is_replaced { @mark(row, column) != :labeled } else { @mark(row, column) == was }
+        if is_replaced { now != :labeled } else { now == was }
       }
     }
   }
+}
+
+// There's one label for each essence, so putting it on a bottle takes it off any other.
+pub fn Notes.set_mark(edit self, bottle: Bottle, essence: Essence, mark: Mark) {
+  claim is_marked(old self, self, bottle, essence, mark)
 
   @crosses[bottle][Int(essence)] = mark == :crossed
   if mark == :labeled {
@@ -46,6 +55,15 @@ pub fn Notes.set_mark(edit self, bottle: Bottle, essence: Essence, mark: Mark) {
     @labels[bottle] = essence
   } else if @labels[bottle] == essence {
     @labels[bottle] = none
+  }
+}
+
+pub spec fn is_peeled(before: Notes, after: Notes) -> Bool {
+  every row: Bottle {
+    every column: Essence {
+      (was, now) = (before.mark(row, column), after.mark(row, column))
+      if was == :labeled { now != :labeled } else { now == was }
+    }
   }
 }
 
