@@ -16,6 +16,16 @@ It's written in Stet, whose pages are experimental, and it has only been tried i
     stet prove
     stet release        # writes the site to site/dist
 
+## Open questions
+
+The spec doesn't settle these. Each says what the page does today.
+
+- **Should a damaged save be announced, or mended?** All nights are saved as one text. If any of it can't be read, every night starts afresh without a word, and the old text is kept in the browser under "diary.unread". Nothing that a player can do in the page is known to cause that.
+- **Should the notes have Undo?** Peel labels takes off all eight without asking, penciling in a reading replaces any marks that it clashes with, and a hint rubs out its bottle's crosses on essences that are still possible.
+- **Should being told of a clash cost Wit?** When the notes can't all be right and no one bottle is to blame, the cat says so and doesn't count it as a hint.
+- **Should "Hand them in" notice another tab?** If the labels are changed there while the question is open, the new ones are handed in, or nothing happens if one is missing.
+- **Should reduced motion stop the drops too?** It stills the bubbles and plays a rehearsal just once, but drops run and sparks fly as usual.
+
 ## The rules
 
 - **Every meeting follows the printed book.** A pair that isn't printed doesn't react. Two drops become one, which is the compound that they make, or else the substance from the wide groove. It keeps the fizz and the dyes of both, and dyes mix like paint. A drop that meets nothing runs on as it is.
@@ -52,12 +62,14 @@ The proofs are about the functions in site/src/rules, for calls that return. The
 - Until the labels are handed in, two shelves that gave the same dishes give the same clues, and the same drops, trails and meetings at every moment, and neither is revealed. This covers the three functions in rules/sight.stet. The compiler keeps the shelf from all code outside rules/, but the proof wouldn't see a fourth function that was added there, or a new method of `Glimpse`.
 - The ways left to label the shelf are all those that explain every dish, each once, and no others. The true one is always among them.
 - A dish's readings are all the ways to label its bottles that explain it and that the notes allow, each once, and no others.
-- A hint lists just the essences that its bottle has in the ways that are left, so it never rules out the truth. It crosses out just the others, and labels the bottle if one is left. The cat has nothing to add only if every square that the notes leave open is still possible.
+- A hint lists just the essences that its bottle has in the ways that are left, so it never rules out the truth. It crosses out just the others, and labels the bottle if one is left.
+- The cat gives no hint only if every square that the notes leave open is still possible. It then reports a clash if none of the ways that are left agrees with the notes, and otherwise has nothing to add.
 
 **Moves and seals**
 
 - No move changes a released pane or a game that's been handed in, and only handing in eight labels ends a game.
 - No two bottles carry the same label. Marking a square changes no other, except that a label replaces any in its row or column.
+- A hint changes no other bottle's marks, except to take a label that it needs. Peeling the labels leaves the crosses, and no other move touches the notes.
 - A hint that's been taken stays counted, and no other move counts as one.
 - Truth is earned just if every label is right, and the other seals only with it: Proof just if one way was left, Wit just if no hint was taken, and Thrift just if Proof was earned with a clean pane. None is counted twice.
 
@@ -71,7 +83,10 @@ Indexes and ranges are guarded wherever the compiler can't rule out a mistake. S
 - That the whole page, with its readings, hints and questions, is the same for two shelves that give the same dishes. Three scenes are played with one such pair, and the canvas is compared at a few points.
 - That nights stay as they are. The books and bottles of the first 1,000 are pinned, with 161 far ones, 900 dishes and a saved game.
 - That three panes are enough. A simple planner is certain of every label on each of the first 40 nights.
+- That dotting and wiping change just the grooves that they should.
 - Which bottle a hint is about, whether it's called a mistake, and that the page counts each hint that it tells.
+- That the cat's answer goes once the dishes or the notes change.
+- That the arrow keys change nothing in a game, and a number picks up its bottle, whichever of the page's controls has the focus. An open dialog or menu keeps the numbers to itself.
 - The order of the readings, the count of right labels, and the rank.
 - All that the page prints, paints and does: the book, the dishes, the frost, the three speeds, hints, the verdict, reloading, several tabs, damaged storage and small screens.
 
