@@ -16,16 +16,6 @@ It's written in Stet, whose pages are experimental, and it has only been tried i
     stet prove
     stet release        # writes the site to site/dist
 
-## Open questions
-
-The spec doesn't settle these. Each says what the page does today.
-
-- **Should a damaged save be announced, or mended?** All nights are saved as one text. If any of it can't be read, every night starts afresh without a word, and the old text is kept in the browser under "diary.unread". Nothing that a player can do in the page is known to cause that.
-- **Should the notes have Undo?** Peel labels takes off all eight without asking, penciling in a reading replaces any marks that it clashes with, and a hint rubs out its bottle's crosses on essences that are still possible.
-- **Should being told of a clash cost Wit?** When the notes can't all be right and no one bottle is to blame, the cat says so and doesn't count it as a hint.
-- **Should "Hand them in" notice another tab?** If the labels are changed there while the question is open, the new ones are handed in, or nothing happens if one is missing.
-- **Should reduced motion stop the drops too?** It stills the bubbles and plays a rehearsal just once, but drops run and sparks fly as usual.
-
 ## The rules
 
 - **Every meeting follows the printed book.** A pair that isn't printed doesn't react. Two drops become one, which is the compound that they make, or else the substance from the wide groove. It keeps the fizz and the dyes of both, and dyes mix like paint. A drop that meets nothing runs on as it is.
@@ -33,6 +23,11 @@ The spec doesn't settle these. Each says what the page does today.
 - **The book is regenerated if two substances could trade names** without changing any reaction. It's also regenerated if a larger shuffle of the essences' names could go unnoticed.
 - **Animation speed never changes which drops meet.** A cascade is worked out whole, by a function that's given no time or speed, and the animation only reads it.
 - **Only the dishes can be examined** until the labels are handed in. Readings and hints come from the dishes, and never from a look in the bottles.
+- **Undo takes back the last action on the notes,** and Ctrl+Z or Cmd+Z does the same unless a dialog or menu is open. A step is a square, a tag, a peel, a whole penciled reading or one hint's marks, if it changed a mark. Undo goes back through all the steps, and there's no Redo. Dots and panes stay, a hint stays counted, and labels that were handed in can't be undone. The notes are saved but the steps aren't: they're forgotten on a reload, on leaving the night, and when another tab changes that night's notes.
+- **A hint crosses out just what its bottle can't hold,** so it rubs out that bottle's crosses on essences that are still possible. Being told of a clash, when no one bottle is to blame, is free.
+- **The labels that are judged are the ones that you were asked about.** If another tab changes that night's game while "Hand in these labels?" is open, the question closes, nothing is handed in, and the page says why.
+- **A damaged save is announced, and isn't mended.** All nights are saved as one text. If any of it can't be read, every night starts afresh, and the page says so until you dismiss that. The old text is kept in the browser under "diary.unread".
+- **With reduced motion the drops still run,** since they're the game. But no sparks fly, the bubbles are still, and a rehearsal plays just once.
 
 Three panes that are poorly planned can leave you guessing. The page says how many labelings are left, and only the true one counts as right.
 
