@@ -70,3 +70,13 @@ pub const true_labels = ["Ash", "Fable", "Gloam", "Echo", "Dusk", "Brine", "Cind
 pub fn label_all(tab: BrowserTab, names: [Str]) {
   for i, name in names { label(tab, i + 1, name) }
 }
+
+// The squares of the notes that have a mark, in order, as in "1 as Ash: labeled".
+pub fn marks(tab: BrowserTab) -> List<Text> {
+  tab.screen()
+    .split('[')
+    .list()
+    .filter_map(control => control.cut(']').0.strip_prefix("Bottle "))
+    .filter(name => name.ends_with(": labeled") or name.ends_with(": crossed"))
+    .map(name => "{name}")
+}
