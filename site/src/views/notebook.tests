@@ -1,4 +1,4 @@
-import test_tabs { css }
+import test_tabs { BrowserTab, css }
 import ../steps { dot, inlet, label, label_all, marks, open_game, release, tags, true_labels }
 
 with test_tabs
@@ -79,4 +79,95 @@ test "Undo takes back a hint's marks, but not its price or a night that's been h
   handed_in = tab.stored(:local, "diary")
   tab.press("ctrl+z")
   expect tab.stored(:local, "diary") == handed_in
+}
+
+// With so few bottles and names, the actions often overwrite each other's marks, or change nothing.
+type Number = Int where 1 <= it <= 3
+type Name = Int where 0 <= it < 3
+
+type Action =
+  | square(Number, Name, is_cross: Bool)
+  | tag(Number, Name)
+  | peel
+  | reading
+  | hint
+  | groove
+  | undo
+  | tag_elsewhere(Number, Name)
+  | groove_elsewhere
+
+type Actions = List<Action> where it.size <= 12
+
+fn take_action(tab: BrowserTab, other: BrowserTab, action: Action) {
+  match action {
+    :square(number, name, is_cross) => {
+      tab.click(if is_cross { "Cross out" } else { "Label" })
+      tab.click(css(".square[aria-label^='Bottle {number} as {true_labels[name]}']"))
+    }
+    :tag(number, name) => label(tab, number, true_labels[name])
+    :peel => if tab.is_enabled("Peel labels") { tab.click("Peel labels") }
+    :reading => {
+      tab.click(css("#dish-0"))
+      tab.click("Pencil in this reading")
+    }
+    :hint => tab.click("Ask for a hint")
+    :groove => tab.click(inlet(3, 0))
+    :undo => tab.press("ctrl+z")
+    :tag_elsewhere(number, name) => label(other, number, true_labels[name])
+    :groove_elsewhere => other.click(inlet(3, 1))
+  }
+}
+
+// The model is a list of what the grid showed before each action that changed it.
+fn expect_undo_to_retrace(actions: [Action]) {
+  (tab, other) = (open_game(), open_game())
+  dot(tab, 0, [1, 2])
+  tab.click("Release the west pane")
+  tab.reload()
+
+  var earlier = List<List<Text>>()
+  for action in actions {
+    (before, dots) = (marks(tab), tab.texts(css(".inlet")))
+    take_action(tab, other, action)
+    if action is :undo {
+      expect marks(tab) == (earlier.pop() else before) and tab.texts(css(".inlet")) == dots
+    } else if marks(tab) != before {
+      if action is :tag_elsewhere(_, _) { earlier.clear() } else { earlier.push(before) }
+    }
+
+    expect tab.is_disabled("Undo") == earlier.is_empty()
+  }
+
+  for before in reverse earlier {
+    tab.click("Undo")
+    expect marks(tab) == before
+  }
+
+  expect tab.is_disabled("Undo")
+}
+
+test "whatever is done to the notes, Undo goes back through all that they were" (actions: Actions) {
+  set_time_limit(2m)
+  expect_undo_to_retrace(actions)
+}
+
+test "Undo goes back through one action of each kind, and skips those that changed no mark" {
+  set_time_limit(2m)
+  expect_undo_to_retrace([
+    :tag(3, 0),
+    :tag_elsewhere(3, 1),
+    :undo,
+    :square(1, 0, true),
+    :tag(2, 2),
+    :tag(2, 2),
+    :groove,
+    :hint,
+    :reading,
+    :reading,
+    :groove_elsewhere,
+    :undo,
+    :square(3, 2, false),
+    :tag_elsewhere(3, 2),
+    :peel,
+  ])
 }
