@@ -1,7 +1,7 @@
 import widgets/dialog
 import widgets/shortcuts
 import ./diary
-import ./rules/night { bottles }
+import ./rules/night { Bottle, bottles }
 import ./session
 import ./views/book_page { BookPage }
 import ./views/casement { Casement }
@@ -13,18 +13,30 @@ import ./views/shelf { Shelf }
 
 with session.Meddler = session.Nobody {}
 
+type Shortcut = pick_up(Bottle) | undo
+
 const bottle_keys = bottles.map(bottle => shortcuts.Command {
-  id: bottle,
+  id: Shortcut.pick_up(bottle),
   label: "Pick up bottle {bottle + 1}",
   keys: "{bottle + 1}",
 })
+
+const commands =
+  bottle_keys + [shortcuts.Command { id: Shortcut.undo, label: "Undo", keys: "mod+z" }]
+
+fn run(shortcut: Shortcut) {
+  match shortcut {
+    :pick_up(bottle) => session.pick_up(bottle)
+    :undo => if Window.find("dialog, [role=menu]", "role").is_empty() { diary.undo() }
+  }
+}
 
 view Page() {
   var listener = shortcuts.Listener()
 
   <div
     class="workshop dark"
-    on.keydown={if @listener.press(event, bottle_keys) is some(bottle) { session.pick_up(bottle) }}
+    on.keydown={if @listener.press(event, commands) is some(shortcut) { run(shortcut) }}
   >
     <Masthead/>
     <main key={diary.night_number}>

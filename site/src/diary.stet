@@ -1,9 +1,11 @@
-// What's kept in the browser: the game of each night that's been played, and the settings.
+// What's kept in the browser: the game of each night that's been played, and the settings. The
+// steps for Undo aren't kept, but they're here so that no move can go around them.
 import json { Json }
 import router
 import storage
 import ./rules/flow { Speed }
 import ./rules/game { Game, Move }
+import ./rules/undo_steps { UndoSteps }
 
 data Diary { last_played: Int = 1, games: Map<Int, Game> = Map() }
 Diary is Json
@@ -11,31 +13,59 @@ Diary is Json
 data Settings { speed: Speed = :normal, is_muted: Bool = false }
 Settings is Json
 
-live diary = storage.slot("diary", Diary {})
+live diary = storage.slot("diary", Diary {}, on.outside_change: catch_up())
 live settings = storage.slot("settings", Settings {})
 
 // This is read once, so that playing in another tab doesn't change the night in this one.
 var resumed_night = @diary.value.last_played
 
+var steps = UndoSteps()
+
 // The night is in the address, so a link gives a friend the same puzzle.
 pub live night_number = parse_night(router.query("night") else "") else @resumed_night
 pub live current = @diary.value.games.get(@night_number) else Game()
+pub live can_undo = @steps.can_undo() and not @current.is_over
 pub live speed = @settings.value.speed
 pub live is_muted = @settings.value.is_muted
 
 task put_night_in_address { router.replace("?night={@night_number}") }
+
+task forget_steps {
+  restart on @night_number
+
+  @steps = UndoSteps()
+}
+
+fn catch_up() { @steps.catch_up(@current.notes) }
 
 fn parse_night(text: Str) -> Int? {
   number = try text.to_int()
   if 1 <= number < Int.max_value() { number } else { none }
 }
 
-// The move is made in the newest saved game, so two tabs can't each run the same pane.
-pub fn play(move: Move) {
+// The moves are one action, so they're one step for Undo.
+pub fn play(moves: [Move]) {
+  before = save(moves)
+  @steps.record(before.notes, @current.notes)
+}
+
+pub fn undo() {
+  // A tab that was frozen may not have heard that the notes have changed.
+  @diary.read_again()
+  if @can_undo and @steps.undo() is some(notes) { _ = save([:restore_notes(notes)]) }
+}
+
+// The moves are made in the newest saved game, so two tabs can't each run the same pane. Returns
+// that game as it was before them.
+fn save(moves: [Move]) -> Game {
   number = @night_number
   @diary.change(it => {
     it.last_played = number
-    it.games.get_or_insert(number, Game()).play(move)
+    edit game = it.games.get_or_insert(number, Game())
+    before = game
+    for move in moves { game.play(move) }
+
+    before
   })
 }
 

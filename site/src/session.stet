@@ -6,7 +6,7 @@ import ./rules/clues { Clue }
 import ./rules/flow { Flow, Glimpse }
 import ./rules/game { Game, Move }
 import ./rules/hints
-import ./rules/night { Bottle, Night }
+import ./rules/night { Bottle, Night, bottles }
 import ./rules/notes { Labels }
 import ./rules/panes { Dish, Pane }
 import ./rules/sight
@@ -87,10 +87,10 @@ pub fn release(pane: Pane) {
   play(:release(pane))
 }
 
-pub fn play(move: Move) { diary.play(move) }
+pub fn play(move: Move) { diary.play([move]) }
 
 pub fn pencil_in(labels: Labels) {
-  for bottle, label in labels { play(:mark(bottle, label else continue, :labeled)) }
+  diary.play(bottles.filter_map(bottle => Move.mark(bottle, try labels[bottle], :labeled)))
 }
 
 pub fn ask_cat() {

@@ -19,6 +19,7 @@ pub type Move =
   | mark(bottle: Bottle, essence: Essence, mark: Mark)
   | peel_labels
   | take_hint(Hint)
+  | restore_notes(Notes)
   | hand_in
 
 pub type Game {
@@ -80,8 +81,12 @@ pub fn Game.play(edit self, move: Move) {
     :mark(bottle, essence, mark) => is_marked(old @notes, @notes, bottle, essence, mark)
     :take_hint(hint) => hint.is_taken(old @notes, @notes)
     :peel_labels => is_peeled(old @notes, @notes)
+    :restore_notes(earlier) => @notes == earlier
     else => @notes == old @notes
   }
+
+  // Undo gives back notes, and never a dot, a pane, a hint or a night.
+  claim if move is :restore_notes(_) { self == Game { ..old self, notes: @notes } }
 
   if @is_over { return }
   match move {
@@ -97,6 +102,7 @@ pub fn Game.play(edit self, move: Move) {
       hint.write_in(edit @notes)
       @was_helped = true
     }
+    :restore_notes(earlier) => @notes = earlier
     :hand_in => @is_over = @can_hand_in()
   }
 }

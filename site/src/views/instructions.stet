@@ -32,6 +32,10 @@ pub view Instructions(on.close) {
           <b>"Label. "</b>
           "Name all eight, and hand them in. A Master Alchemist is certain of them with a pane to spare, and takes no hints."
         </p>
+        <p>
+          <b>"Undo. "</b>
+          "Click it, or press Ctrl+Z or Cmd+Z, to take back a change to your notes. It never gives back a pane, and a hint stays counted."
+        </p>
       </div>
     </div>
     <footer><button class="primary" on.click={on.close()}>"To the window"</button></footer>

@@ -9,6 +9,7 @@ test "the instructions play an example from tonight's book, and spend no pane" {
   expect tab.texts(css(".rehearsal span")) == ["Echo", "Ash", "Gloam", "Brine"]
   expect tab.texts(css(".story li"))
     == ["Brine and Gloam make Pearl.", "Pearl and Ash fizz.", "Pearl and Echo turn yellow."]
+  expect tab.has_text(css("dialog"), "Undo. Click it, or press Ctrl+Z or Cmd+Z")
   wait(5500ms)
   canvas = css(".rehearsal canvas.drops")
   scale = tab.bounding_box(canvas).width / 250.0

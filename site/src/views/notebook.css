@@ -1,4 +1,4 @@
-header { display: flex; align-items: center; gap: 0.3rem; }
+header { display: flex; flex-wrap: wrap; align-items: center; gap: 0.3rem; }
 header h2 { flex: 1; }
 .segmented { background: #33230f1c; }
 header button { color: var(--ink); }
@@ -30,3 +30,9 @@ header button { color: var(--ink); }
 .square:enabled:hover { border-color: #6e2320; box-shadow: 0 0 0 1px #6e2320; }
 .ruled-out { border-color: #33230f1c; background: #33230f14; color: #8b2f26; }
 .labeled { background: #27604a; color: white; }
+
+@media (width < 26rem) {
+  header { justify-content: space-between; }
+  header h2 { flex-basis: 100%; }
+  header .ghost { padding-inline: 0.4rem; }
+}

@@ -1,5 +1,6 @@
 // The apprentice's notes: a grid of bottles against essences.
 import icons { Icon }
+import ../diary
 import ../rules/night { Bottle, bottles }
 import ../rules/notes { Mark }
 import ../rules/substance { Essence, essences }
@@ -27,6 +28,9 @@ pub view Notebook() {
         on.click={session.play(:peel_labels)}
       >
         "Peel labels"
+      </button>
+      <button class="ghost small" disabled={not diary.can_undo} on.click={diary.undo()}>
+        "Undo"
       </button>
     </header>
     <div class="squares" on.pointerleave={spotlight(none)}>

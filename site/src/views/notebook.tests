@@ -1,5 +1,6 @@
+import random { Rng }
 import test_tabs { BrowserTab, css }
-import ../steps { dot, inlet, label, label_all, marks, open_game, release, tags, true_labels }
+import ../steps { dot, inlet, label, label_all, marks, open_game, release, tag, tags, true_labels }
 
 with test_tabs
 
@@ -81,22 +82,35 @@ test "Undo takes back a hint's marks, but not its price or a night that's been h
   expect tab.stored(:local, "diary") == handed_in
 }
 
-// With so few bottles and names, the actions often overwrite each other's marks, or change nothing.
-type Number = Int where 1 <= it <= 3
-type Name = Int where 0 <= it < 3
-
 type Action =
-  | square(Number, Name, is_cross: Bool)
-  | tag(Number, Name)
+  | square(number: Int, name: Int, is_cross: Bool)
+  | tag(number: Int, name: Int)
   | peel
   | reading
   | hint
   | groove
   | undo
-  | tag_elsewhere(Number, Name)
+  | tag_elsewhere(number: Int, name: Int)
   | groove_elsewhere
 
-type Actions = List<Action> where it.size <= 12
+// With so few bottles and names, the actions often overwrite each other's marks, or change nothing.
+fn draw_action(edit rng: Rng) -> Action {
+  (number, name) = (rng.below(3) + 1, rng.below(3))
+  choices: List<Action> = [
+    :square(number, name, false),
+    :square(number, name, true),
+    :tag(number, name),
+    :peel,
+    :reading,
+    :hint,
+    :groove,
+    :undo,
+    :tag_elsewhere(number, name),
+    :groove_elsewhere,
+  ]
+
+  choices[rng.below(choices.size)]
+}
 
 fn take_action(tab: BrowserTab, other: BrowserTab, action: Action) {
   match action {
@@ -146,9 +160,10 @@ fn expect_undo_to_retrace(actions: [Action]) {
   expect tab.is_disabled("Undo")
 }
 
-test "whatever is done to the notes, Undo goes back through all that they were" (actions: Actions) {
+test "whatever is done to the notes, Undo goes back through all that they were" {
   set_time_limit(2m)
-  expect_undo_to_retrace(actions)
+  var rng = random.new(each(0..4))
+  expect_undo_to_retrace(List.filled_by(16, _ => draw_action(edit rng)))
 }
 
 test "Undo goes back through one action of each kind, and skips those that changed no mark" {
@@ -170,4 +185,80 @@ test "Undo goes back through one action of each kind, and skips those that chang
     :tag_elsewhere(3, 2),
     :peel,
   ])
+}
+
+test "Ctrl+Z and Cmd+Z undo, even once the button that had the focus is disabled" {
+  tab = open_game()
+  label_all(tab, ["Ash", "Brine"])
+  tab.click("Peel labels")
+  tab.press("ctrl+shift+z")
+  tab.press("z")
+  expect marks(tab) == []
+  tab.press("ctrl+z")
+  expect marks(tab) == ["1 as Ash: labeled", "2 as Brine: labeled"]
+  tab.press("meta+z")
+  expect marks(tab) == ["1 as Ash: labeled"]
+}
+
+test "Ctrl+Z does nothing while a dialog or a menu is open" {
+  set_time_limit(2m)
+  tab = open_game()
+  dot(tab, 0, [1, 5])
+  release(tab, "west")
+  label_all(tab, true_labels)
+  saved = tab.stored(:local, "diary")
+  for opener in ["How to play", css("#dish-0"), "Hand in labels (8 of 8)", tag(3)] {
+    tab.click(opener)
+    tab.press("ctrl+z")
+    tab.press("meta+z")
+    expect tab.stored(:local, "diary") == saved
+    tab.press("escape")
+  }
+
+  tab.press("ctrl+z")
+  expect tab.is_visible("Hand in labels (7 of 8)")
+}
+
+test "the steps are forgotten on leaving the night, even for one with the same notes" {
+  tab = open_game()
+  label(tab, 1, "Ash")
+  tab.click("Peel labels")
+  tab.click("Night 2")
+  expect tab.is_disabled("Undo")
+  tab.back()
+  expect tab.is_disabled("Undo")
+}
+
+test "the steps outlast another tab's notes on another night, but not a change that it takes back" {
+  (tab, other) = (open_game(), open_game("/?night=2"))
+  label(tab, 1, "Ash")
+  label(other, 2, "Brine")
+  expect tab.is_enabled("Undo")
+  other.click("Night 1")
+  tab.hide()
+  label(other, 2, "Brine")
+  other.click("Undo")
+  tab.show()
+  expect marks(tab) == ["1 as Ash: labeled"] and tab.is_disabled("Undo")
+}
+
+test "Undo doesn't erase notes from another tab that this one hasn't heard of" {
+  tab = open_game()
+  label(tab, 2, "Brine")
+  elsewhere = tab.stored(:local, "diary") else panic("a game was played")
+  tab.click("Peel labels")
+  label(tab, 1, "Ash")
+  tab.store(:local, "diary", elsewhere, is_heard: false)
+  if each(false, true) { label(tab, 3, "Cinder") }
+  tab.click("Undo")
+  expect marks(tab) == ["2 as Brine: labeled"] and tab.is_disabled("Undo")
+}
+
+test "Undo works when storage is full" {
+  tab = open_game()
+  label(tab, 1, "Ash")
+  tab.set_storage_full(true)
+  label(tab, 2, "Brine")
+  tab.press("ctrl+z")
+  expect marks(tab) == ["1 as Ash: labeled"] and tab.is_enabled("Undo")
 }
