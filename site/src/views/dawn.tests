@@ -106,3 +106,33 @@ test "going back while the question is open hands in neither night" {
   tab.forward()
   expect tab.is_enabled("Hand in labels (8 of 8)")
 }
+
+const changed_elsewhere = "This night was changed in another tab."
+
+fn ask_with_one_pane_run(tab: BrowserTab) {
+  dot_west_pane(tab)
+  release(tab, "west")
+  label_all(tab, true_labels)
+  tab.click("Hand in labels (8 of 8)")
+  expect tab.is_visible("Hand in these labels?")
+}
+
+test "the question closes, and says why, when another tab swaps two labels" {
+  set_time_limit(2m)
+  (tab, other) = (open_game(), open_game())
+  ask_with_one_pane_run(tab)
+  label_all(other, ["Fable", "Ash"])
+  expect tab.count(css("dialog")) == 0 and tab.count(css("#verdict")) == 0
+  expect tab.is_visible(changed_elsewhere)
+  expect tab.is_disabled("Undo") and tab.is_enabled("Hand in labels (8 of 8)")
+}
+
+test "the question stays when another tab plays another night" {
+  set_time_limit(2m)
+  (tab, other) = (open_game(), open_game("/?night=2"))
+  ask_with_one_pane_run(tab)
+  other.click(inlet(0, 0))
+  tab.click("Hand them in")
+  expect tab.is_visible("8 of 8 right: Journeyman") and seals(tab) == ["Truth", "Wit"]
+  expect not tab.is_visible(changed_elsewhere)
+}
