@@ -2,8 +2,8 @@
 import test_tabs { BrowserTab, TestColor, css, open_tab, role, wait }
 
 // A low frame rate keeps the tests quick.
-pub fn open_game(address: Str = "/") -> BrowserTab {
-  tab = open_tab(address)
+pub fn open_game(address: Str = "/", browser: Str = "tab") -> BrowserTab {
+  tab = open_tab(address, browser: browser)
   tab.set_frame_rate(5)
   tab
 }

@@ -136,3 +136,61 @@ test "the question stays when another tab plays another night" {
   expect tab.is_visible("8 of 8 right: Journeyman") and seals(tab) == ["Truth", "Wit"]
   expect not tab.is_visible(changed_elsewhere)
 }
+
+type Meddling = swap | peel | cross | dot | release | hint | hand_in
+
+fn meddle(tab: BrowserTab, meddling: Meddling) {
+  match meddling {
+    :swap => label_all(tab, ["Fable", "Ash"])
+    :peel => tab.click("Peel labels")
+    :cross => {
+      tab.click("Cross out")
+      tab.click("Bottle 1 as Hush: blank")
+    }
+    :dot => tab.click(inlet(8, 0))
+    :release => tab.click("Release the middle pane")
+    :hint => tab.click("Ask for a hint")
+    :hand_in => {
+      tab.click("Hand in labels (8 of 8)")
+      tab.click("Hand them in")
+    }
+  }
+}
+
+// The other tab has a browser of its own, so that the test can choose whether its save is heard.
+test "only the game that was asked about is handed in, however another tab changes it" {
+  set_time_limit(2m)
+  (tab, other) = (open_game(), open_game(browser: "other"))
+  dot(tab, 0, [1, 5])
+  dot(tab, 3, [2])
+  tab.click("Release the west pane")
+  label_all(tab, ["Hush", "Fable", "Gloam", "Echo", "Dusk", "Brine", "Cinder", "Ash"])
+  tab.reload()
+  asked = tab.stored(:local, "diary")
+  other.store(:local, "diary", asked)
+  meddle(other, each(Meddling.all))
+  changed = other.stored(:local, "diary")
+  expect changed != asked
+
+  for is_heard in [true, false] {
+    tab.store(:local, "diary", asked)
+    tab.click("Hand in labels (8 of 8)")
+    expect not tab.is_visible(changed_elsewhere)
+    tab.store(:local, "diary", changed, is_heard: is_heard)
+    if not is_heard { tab.click("Hand them in") }
+    expect tab.count(css("dialog")) == 0 and tab.is_visible(changed_elsewhere)
+    expect tab.stored(:local, "diary") == changed
+  }
+}
+
+test "labels that need no question aren't handed in if they've changed unheard" {
+  set_time_limit(2m)
+  tab = open_game()
+  prove_in_two_panes(tab)
+  label_all(tab, ["Fable", "Ash", "Gloam", "Echo", "Dusk", "Brine", "Cinder", "Hush"])
+  swapped = tab.stored(:local, "diary")
+  label_all(tab, ["Ash", "Fable"])
+  tab.store(:local, "diary", swapped, is_heard: false)
+  tab.click("Hand in labels (8 of 8)")
+  expect tab.count(css("#verdict")) == 0 and tab.is_visible(changed_elsewhere)
+}
