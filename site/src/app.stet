@@ -6,7 +6,7 @@ import ./session
 import ./views/book_page { BookPage }
 import ./views/casement { Casement }
 import ./views/cat { Advice, Cat }
-import ./views/dawn { Verdict }
+import ./views/dawn { OvertakenNotice, Verdict }
 import ./views/masthead { Masthead }
 import ./views/notebook { Notebook }
 import ./views/shelf { Shelf }
@@ -43,6 +43,7 @@ view Page() {
       <div class="bench">
         <Shelf/>
         <Casement/>
+        <OvertakenNotice/>
         <div class="hearth">
           <Cat/>
           if session.revealed is some(truth) { <Verdict shelf={truth}/> } else { <Advice/> }

@@ -55,6 +55,9 @@ pub fn undo() {
   if @can_undo and @steps.undo() is some(notes) { _ = save([:restore_notes(notes)]) }
 }
 
+// Returns false, with nothing handed in, if the saved game is no longer the one that was agreed to.
+pub fn hand_in(agreed: Game) -> Bool { save([:hand_in(agreed)]) == agreed }
+
 // The moves are made in the newest saved game, so two tabs can't each run the same pane. Returns
 // that game as it was before them.
 fn save(moves: [Move]) -> Game {

@@ -105,11 +105,6 @@ pub fn latest_hint() -> Text? {
   if game == @current and known == @found { sentence } else { none }
 }
 
-pub fn hand_in() {
-  play(:hand_in)
-  replay()
-}
-
 // Once the frost has melted, the panes run again with every meeting in view.
 pub fn replay() {
   if @current.is_over { @flows = [Flow(); 3] }

@@ -20,7 +20,7 @@ pub type Move =
   | peel_labels
   | take_hint(Hint)
   | restore_notes(Notes)
-  | hand_in
+  | hand_in(agreed: Game)
 
 pub type Game {
   pub readonly dots: [Dots; dish_count],
@@ -72,9 +72,15 @@ pub fn Game.play(edit self, move: Move) {
   // A hint stays counted, and nothing else counts as one.
   claim @was_helped == (old @was_helped or (move is :take_hint(_) and not old @is_over))
 
-  // Only handing in a full set of labels ends the game, and those are the labels that are judged.
-  spec is_handed_in = move is :hand_in and (old @notes).labels.all(label => label is not none)
+  // Only handing in this very game, with a full set of labels, ends it.
+  spec is_handed_in =
+    move == Move.hand_in(old self) and (old @notes).labels.all(label => label is not none)
   claim @is_over == (old @is_over or is_handed_in)
+
+  // The labels that are judged are the ones that the player agreed to.
+  claim if @is_over and not old @is_over {
+    move is :hand_in(agreed) and @notes.labels == agreed.notes.labels
+  }
 
   // No move loses more of the notes than it has to.
   claim old @is_over or match move {
@@ -103,6 +109,6 @@ pub fn Game.play(edit self, move: Move) {
       @was_helped = true
     }
     :restore_notes(earlier) => @notes = earlier
-    :hand_in => @is_over = @can_hand_in()
+    :hand_in(agreed) => @is_over = self == agreed and @can_hand_in()
   }
 }

@@ -30,12 +30,12 @@ test "notes rule out what's crossed, and whatever clashes with a label" {
 test "labels can be handed in only when every bottle has one" {
   var game = Game()
   for bottle, essence in essences {
-    game.play(:hand_in)
+    game.play(:hand_in(copy game))
     expect not game.is_over
     game.play(:mark(bottle, essence, :labeled))
   }
 
-  game.play(:hand_in)
+  game.play(:hand_in(copy game))
   expect game.is_over
 }
 

@@ -5,6 +5,7 @@ import ../diary
 import ../rules/night { Shelf, bottle_count }
 import ../rules/verdict { Seal, count_right, rank, seals_earned }
 import ../session
+import ./notice { Notice }
 
 live doubt: Str? = if not session.solutions.has(session.current.notes.labels) {
   "Your labels can’t explain all of the dishes."
@@ -14,7 +15,14 @@ live doubt: Str? = if not session.solutions.has(session.current.notes.labels) {
   none
 }
 
-fn hand_in() {
+// Whether the last try at handing in came to nothing, because another tab had changed the game.
+var was_overtaken = false
+
+action hand_in() {
+  skip if running
+
+  agreed = session.current
+  @was_overtaken = false
   if @doubt is some(detail) {
     if not await dialog.confirm(
       "Hand in these labels?",
@@ -26,8 +34,34 @@ fn hand_in() {
     }
   }
 
-  session.hand_in()
-  Window.focus("verdict")
+  if diary.hand_in(agreed) {
+    session.replay()
+    Window.focus("verdict")
+  } else {
+    @was_overtaken = true
+  }
+}
+
+// Nothing in this tab can be played while the question is open, so a change is another tab's.
+task withdraw_question {
+  restart on session.current
+
+  if not hand_in.running { return }
+  hand_in.stop()
+  @was_overtaken = true
+}
+
+task leave_old_night {
+  restart on diary.night_number
+
+  hand_in.stop()
+  @was_overtaken = false
+}
+
+pub view OvertakenNotice() {
+  if @was_overtaken {
+    <Notice text="This night was changed in another tab." on.dismiss={@was_overtaken = false}/>
+  }
 }
 
 pub view HandIn() {
@@ -39,7 +73,7 @@ pub view HandIn() {
     class="small"
     class.primary={@is_ready}
     disabled={not @is_ready}
-    on.click={await hand_in()}
+    on.click={hand_in()}
   >
     "Hand in labels ({@count} of {bottle_count})"
   </button>

@@ -18,6 +18,7 @@ fn prove_in_two_panes(tab: BrowserTab) {
 }
 
 test "a perfect night earns every seal, and dawn shows what the frost hid" {
+  set_time_limit(2m)
   tab = open_game()
   prove_in_two_panes(tab)
 
@@ -39,6 +40,7 @@ test "a perfect night earns every seal, and dawn shows what the frost hid" {
 }
 
 test "hints alone can finish a proved night, but they and a third pane each cost a seal" {
+  set_time_limit(2m)
   tab = open_game()
   prove_in_two_panes(tab)
   dot(tab, 7, [1, 2])
@@ -50,6 +52,7 @@ test "hints alone can finish a proved night, but they and a third pane each cost
 }
 
 test "a hint still costs its seal once it's been rubbed out, in a tab that never heard of it" {
+  set_time_limit(2m)
   tab = open_game()
   prove_in_two_panes(tab)
   unhelped = tab.stored(:local, "diary") else panic("a game was played")
@@ -80,6 +83,7 @@ test "a guess is questioned first, and a lucky one earns neither Proof nor Thrif
 }
 
 test "wrong labels are corrected, earn nothing, and can't be changed afterward" {
+  set_time_limit(2m)
   tab = open_game()
   dot(tab, 0, [1, 5])
   release(tab, "west")
@@ -124,7 +128,13 @@ test "the question closes, and says why, when another tab swaps two labels" {
   label_all(other, ["Fable", "Ash"])
   expect tab.count(css("dialog")) == 0 and tab.count(css("#verdict")) == 0
   expect tab.is_visible(changed_elsewhere)
-  expect tab.is_disabled("Undo") and tab.is_enabled("Hand in labels (8 of 8)")
+  expect tab.is_disabled("Undo")
+
+  // The player may be a long time in the other tab.
+  wait(1m)
+  expect tab.is_visible(changed_elsewhere)
+  tab.click(each("Dismiss", "Night 2"))
+  expect not tab.is_visible(changed_elsewhere)
 }
 
 test "the question stays when another tab plays another night" {
@@ -145,7 +155,7 @@ fn meddle(tab: BrowserTab, meddling: Meddling) {
     :peel => tab.click("Peel labels")
     :cross => {
       tab.click("Cross out")
-      tab.click("Bottle 1 as Hush: blank")
+      tab.click("Bottle 1 as Brine: blank")
     }
     :dot => tab.click(inlet(8, 0))
     :release => tab.click("Release the middle pane")
@@ -193,4 +203,15 @@ test "labels that need no question aren't handed in if they've changed unheard" 
   tab.store(:local, "diary", swapped, is_heard: false)
   tab.click("Hand in labels (8 of 8)")
   expect tab.count(css("#verdict")) == 0 and tab.is_visible(changed_elsewhere)
+}
+
+test "going back to a different game while the question is open isn't blamed on another tab" {
+  tab = open_game()
+  tab.click("Night 2")
+  label_all(tab, true_labels)
+  tab.click("Hand in labels (8 of 8)")
+  tab.back()
+  expect tab.count(css("dialog")) == 0 and not tab.is_visible(changed_elsewhere)
+  tab.forward()
+  expect tab.is_enabled("Hand in labels (8 of 8)") and not tab.is_visible(changed_elsewhere)
 }

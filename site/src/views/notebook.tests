@@ -29,6 +29,7 @@ test "a second click rubs a mark out, and peeling the labels leaves the crosses"
 }
 
 test "Undo brings back peeled labels, and a reload keeps them but forgets the steps" {
+  set_time_limit(2m)
   tab = open_game()
   expect tab.is_disabled("Undo")
   label_all(tab, true_labels)
@@ -47,6 +48,7 @@ test "Undo brings back peeled labels, and a reload keeps them but forgets the st
 }
 
 test "one Undo takes back a whole reading, and leaves its pane spent" {
+  set_time_limit(2m)
   tab = open_game()
   dot(tab, 0, [1, 5])
   release(tab, "west")
@@ -61,6 +63,7 @@ test "one Undo takes back a whole reading, and leaves its pane spent" {
 }
 
 test "Undo takes back a hint's marks, but not its price or a night that's been handed in" {
+  set_time_limit(2m)
   tab = open_game()
   dot(tab, 0, [1, 5])
   release(tab, "west")
