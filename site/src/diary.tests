@@ -94,6 +94,25 @@ test "the game can be played when storage is damaged or full" {
   expect tab.texts(css(".dishes b")) == ["red liquid"]
 }
 
+const lost = "Your saved nights couldn't be read, so they start afresh."
+
+test "a damaged save is announced over a fresh night, and its text is kept" {
+  tab = open_game()
+  expect not tab.is_visible(lost)
+  dot(tab, 0, [1, 5])
+  tab.click("Release the west pane")
+  damaged = (tab.stored(:local, "diary") else panic("a game was played")).replace("true", "trux")
+  tab.store(:local, "diary", damaged)
+  tab.reload()
+  expect tab.is_visible(lost) and tab.count(css(".dotted")) == 0
+  expect tab.stored(:local, "diary") == damaged
+  tab.click("Dismiss")
+  dot(tab, 0, [3])
+  tab.reload()
+  expect tab.texts(css(".dotted")) == ["3"] and not tab.is_visible(lost)
+  expect tab.stored(:local, "diary.unread") == damaged
+}
+
 test "the sound stays off once it's been turned off" {
   tab = open_game()
   expect tab.attribute("Sound", "aria-pressed") == "true"
