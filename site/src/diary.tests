@@ -1,4 +1,4 @@
-import test_tabs { css, wait }
+import test_tabs { css, open_blank_tab, wait }
 import ./steps {
   dot, dot_west_pane, inlet, label, label_all, open_game, release, tags, west_dishes,
 }
@@ -53,7 +53,7 @@ test "a game that the first version saved opens as it was left" {
   tab = open_game()
   tab.store(:local, "diary", first_diary)
   tab.visit("/")
-  expect tab.texts(css("nav b")) == ["Night 12"]
+  expect tab.texts(css("nav b")) == ["Night 12"] and not tab.is_visible(lost)
   expect tab.texts(css(".dotted")) == ["1", "5", "2", "3", "4", "6", "7"]
   expect tab.texts(css(".dishes b")) == ["clear liquid", "fizzing clear Pearl"]
   expect tab.is_enabled("Release the east pane") and tags(tab)[7] == "echo"
@@ -91,7 +91,7 @@ test "the game can be played when storage is damaged or full" {
   tab.set_storage_full(each(false, true))
   dot(tab, 0, [1, 5])
   release(tab, "west")
-  expect tab.texts(css(".dishes b")) == ["red liquid"]
+  expect tab.texts(css(".dishes b")) == ["red liquid"] and tab.is_visible(lost)
 }
 
 const lost = "Your saved nights couldn't be read, so they start afresh."
@@ -111,6 +111,48 @@ test "a damaged save is announced over a fresh night, and its text is kept" {
   tab.reload()
   expect tab.texts(css(".dotted")) == ["3"] and not tab.is_visible(lost)
   expect tab.stored(:local, "diary.unread") == damaged
+}
+
+test "whatever the damage, the nights are never lost without a word that stays until it's dismissed" {
+  damaged = each(
+    "",
+    "null",
+    first_diary[..first_diary.size / 2],
+    first_diary.replace("[0,4,", "[0,8,"),
+    first_diary.replace(`null,"echo"`, `"echo","echo"`),
+  )
+  tab = open_blank_tab()
+  tab.store(:local, "diary", damaged)
+  tab.visit("/?night=12")
+  expect tab.is_visible(lost) and tab.count(css(".dotted")) == 0
+  dot(tab, 0, [3])
+  tab.click("Night 13")
+  tab.reload()
+  expect tab.is_visible(lost) and tab.stored(:local, "diary.unread") == damaged
+  tab.click("Dismiss")
+  expect not tab.is_visible(lost)
+}
+
+test "a tab that's open when the save is damaged either keeps its nights or says that they're lost" {
+  tab = open_game()
+  dot(tab, 0, [1])
+  tab.store(:local, "diary", "damaged", is_heard: each(true, false))
+  is_replaced = each(true, false)
+  if is_replaced { dot(open_game(), 3, [2]) }
+  dot(tab, 6, [3])
+  expect tab.texts(css(".dotted")) == if is_replaced { ["2", "3"] } else { ["1", "3"] }
+  expect tab.is_visible(lost) == is_replaced
+}
+
+test "a loss that's been dismissed isn't announced again, but the next one is" {
+  tab = open_game()
+  for damaged in ["damaged", "damaged again"] {
+    tab.store(:local, "diary", damaged)
+    tab.reload()
+    tab.click("Dismiss")
+    tab.reload()
+    expect not tab.is_visible(lost) and tab.stored(:local, "diary.unread") == damaged
+  }
 }
 
 test "the sound stays off once it's been turned off" {
