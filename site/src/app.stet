@@ -9,6 +9,7 @@ import ./views/cat { Advice, Cat }
 import ./views/dawn { OvertakenNotice, Verdict }
 import ./views/masthead { Masthead }
 import ./views/notebook { Notebook }
+import ./views/notice { Notice }
 import ./views/shelf { Shelf }
 
 with session.Meddler = session.Nobody {}
@@ -39,6 +40,12 @@ view Page() {
     on.keydown={if @listener.press(event, commands) is some(shortcut) { run(shortcut) }}
   >
     <Masthead/>
+    if diary.shows_loss {
+      <Notice
+        text="Your saved nights couldn't be read, so they start afresh."
+        on.dismiss={diary.dismiss_loss()}
+      />
+    }
     <main key={diary.night_number}>
       <div class="bench">
         <Shelf/>

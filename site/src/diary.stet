@@ -7,7 +7,12 @@ import ./rules/flow { Speed }
 import ./rules/game { Game, Move }
 import ./rules/undo_steps { UndoSteps }
 
-data Diary { last_played: Int = 1, games: Map<Int, Game> = Map() }
+// Where the player stands with the news that their nights have been lost.
+type Loss = announced | dismissed
+Loss is Json
+
+// `loss` is none unless this diary took the place of one that couldn't be read.
+data Diary { last_played: Int = 1, games: Map<Int, Game> = Map(), loss: Loss? = none }
 Diary is Json
 
 data Settings { speed: Speed = :normal, is_muted: Bool = false }
@@ -21,10 +26,14 @@ var resumed_night = @diary.value.last_played
 
 var steps = UndoSteps()
 
+// A tab that read the diary before it was damaged still has its nights, and will save them again.
+live starts_afresh = @diary.is_unreadable and @diary.found is none
+
 // The night is in the address, so a link gives a friend the same puzzle.
 pub live night_number = parse_night(router.query("night") else "") else @resumed_night
 pub live current = @diary.value.games.get(@night_number) else Game()
 pub live can_undo = @steps.can_undo() and not @current.is_over
+pub live shows_loss = @starts_afresh or @diary.value.loss == Loss.announced
 pub live speed = @settings.value.speed
 pub live is_muted = @settings.value.is_muted
 
@@ -61,8 +70,9 @@ pub fn hand_in(agreed: Game) -> Bool { save([:hand_in(agreed)]) == agreed }
 // The moves are made in the newest saved game, so two tabs can't each run the same pane. Returns
 // that game as it was before them.
 fn save(moves: [Move]) -> Game {
-  number = @night_number
+  (number, is_afresh) = (@night_number, @starts_afresh)
   @diary.change(it => {
+    if is_afresh and it == Diary {} { it.loss = :announced }
     it.last_played = number
     edit game = it.games.get_or_insert(number, Game())
     before = game
@@ -71,6 +81,8 @@ fn save(moves: [Move]) -> Game {
     before
   })
 }
+
+pub fn dismiss_loss() { @diary.change(it => it.loss = :dismissed) }
 
 pub fn set_speed(chosen: Speed) { @settings.change(it => it.speed = chosen) }
 pub fn toggle_sound() { @settings.change(it => it.is_muted = not it.is_muted) }

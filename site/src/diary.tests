@@ -146,12 +146,12 @@ test "a tab that's open when the save is damaged either keeps its nights or says
 
 test "a loss that's been dismissed isn't announced again, but the next one is" {
   tab = open_game()
-  for damaged in ["damaged", "damaged again"] {
+  for (damaged, kept_under) in [("damaged", "diary.unread"), ("damaged again", "diary.unread.2")] {
     tab.store(:local, "diary", damaged)
     tab.reload()
     tab.click("Dismiss")
     tab.reload()
-    expect not tab.is_visible(lost) and tab.stored(:local, "diary.unread") == damaged
+    expect not tab.is_visible(lost) and tab.stored(:local, kept_under) == damaged
   }
 }
 
