@@ -1,6 +1,7 @@
 import test_tabs { css, open_blank_tab, wait }
 import ./steps {
-  dot, dot_west_pane, inlet, label, label_all, open_game, release, tags, west_dishes,
+  dot, dot_west_pane, inlet, finish_night, label, label_all, true_labels, open_game, release, tags,
+  west_dishes,
 }
 
 with test_tabs
@@ -70,6 +71,14 @@ test "an address that names no night opens the first" {
   tab = open_game("/?night={each("0", "-3", "owl", "9223372036854775807")}")
   expect tab.texts(css("nav b")) == ["Night 1"]
   expect tab.address() == "/?night=1"
+}
+
+test "the last night links to the one before, and to no next one" {
+  set_time_limit(2m)
+  tab = open_game("/?night=9223372036854775806")
+  expect tab.count(css("a")) == 1 and tab.is_visible("Night 9223372036854775805")
+  finish_night(tab, true_labels)
+  expect tab.count(css("a")) == 1 and tab.is_visible("Night 9223372036854775805")
 }
 
 test "two tabs share a night's panes, and a third on another night disturbs neither" {

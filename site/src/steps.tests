@@ -80,3 +80,10 @@ pub fn marks(tab: BrowserTab) -> List<Text> {
     .filter(name => name.ends_with(": labeled") or name.ends_with(": crossed"))
     .map(name => "{name}")
 }
+
+// This is for labels that the page will question.
+pub fn finish_night(tab: BrowserTab, names: [Str]) {
+  label_all(tab, names)
+  tab.click("Hand in labels (8 of 8)")
+  tab.click("Hand them in")
+}
