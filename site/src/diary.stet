@@ -7,6 +7,8 @@ import ./rules/flow { Speed }
 import ./rules/game { Game, Move }
 import ./rules/undo_steps { UndoSteps }
 
+type NightNumber = Int where 1 <= it < Int.max_value()
+
 // Where the player stands with the news that their nights have been lost.
 type Loss = announced | dismissed
 Loss is Json
@@ -31,6 +33,7 @@ live starts_afresh = @diary.is_unreadable and @diary.found is none
 
 // The night is in the address, so a link gives a friend the same puzzle.
 pub live night_number = parse_night(router.query("night") else "") else @resumed_night
+pub live next_night = night_after(@night_number)
 pub live current = @diary.value.games.get(@night_number) else Game()
 pub live can_undo = @steps.can_undo() and not @current.is_over
 pub live shows_loss = @starts_afresh or @diary.value.loss == Loss.announced
@@ -47,10 +50,9 @@ task forget_steps {
 
 fn catch_up() { @steps.catch_up(@current.notes) }
 
-fn parse_night(text: Str) -> Int? {
-  number = try text.to_int()
-  if 1 <= number < Int.max_value() { number } else { none }
-}
+fn parse_night(text: Str) -> Int? { NightNumber.of(try text.to_int()) }
+
+fn night_after(number: Int) -> Int? { NightNumber.of(try number.checked_add(1)) }
 
 // The moves are one action, so they're one step for Undo.
 pub fn play(moves: [Move]) {

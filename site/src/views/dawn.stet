@@ -87,7 +87,9 @@ pub view Verdict(shelf: Shelf) {
     <div class="row">
       <h2 id="verdict" tabindex="-1">"{@right} of {bottle_count} right: {rank(@seals.size)}"</h2>
       <button class="small" on.click={session.replay()}>"Watch again"</button>
-      <a class="button primary small" href="?night={diary.night_number + 1}">"Next night"</a>
+      if diary.next_night is some(next) {
+        <a class="button primary small" href="?night={next}">"Next night"</a>
+      }
     </div>
     <ul class="seals">
       for seal in Seal.all { <SealView seal={seal} is_earned={@seals.has(seal)}/> }

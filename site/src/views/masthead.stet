@@ -46,8 +46,10 @@ view Nights() {
       </a>
     }
     <b>"Night {@number}"</b>
-    <a class="button ghost icon small" href="?night={@number + 1}" aria-label="Night {@number + 1}">
-      <Icon name={icons.chevron_right}/>
-    </a>
+    if diary.next_night is some(next) {
+      <a class="button ghost icon small" href="?night={next}" aria-label="Night {next}">
+        <Icon name={icons.chevron_right}/>
+      </a>
+    }
   </nav>
 }
