@@ -1,6 +1,9 @@
-import test_tabs { css, wait }
-import ../paint/layout { course_of }
-import ../steps { dot, dot_west_pane, drop_color, hue, inlet, open_game, release, west_dishes }
+import test_tabs { BrowserTab, TestColor, css, wait }
+import ../paint/layout { course_of, levels }
+import ../steps {
+  dot, dot_west_pane, drop_color, finish_night, hue, inlet, open_game, release, true_labels,
+  west_dishes,
+}
 
 with test_tabs
 
@@ -117,4 +120,41 @@ test "a drop starts from the ring that was dotted" {
     ring.y + ring.height * 0.7 - picture.y,
   )
   expect hue(below) == "clear"
+}
+
+// What a meeting threw: the hues of its sparks, and whether any light got beyond its ripple.
+data Thrown { sparks: Set<Text> = Set(), has_flash: Bool = false }
+
+// Watches for a second, along a line that runs right from the junction, clear of the drop.
+fn watch_meeting(tab: BrowserTab, pane: Str, dish: Int, stage: Int) -> Thrown {
+  course = course_of(dish)
+  y = levels[stage + 1]
+  x = course.x_at(course.channel.outlet, y)
+  var thrown = Thrown {}
+  for _ in 0..5 {
+    wait(200ms)
+    for offset in 11..22 {
+      color = drop_color(tab, pane, x + F64(offset), y + 1.0)
+      if color.a == 255 { thrown.sparks.add(hue(color)) }
+    }
+
+    if drop_color(tab, pane, x + 40.0, y).a > 0 { thrown.has_flash = true }
+  }
+
+  thrown
+}
+
+test "on clear glass, a reaction throws sparks of its color, and no reaction throws none" {
+  set_time_limit(2m)
+  tab = open_game()
+  dot(tab, 0, [1, 5])
+  dot(tab, 3, [1, 4])
+  tab.click("Release the west pane")
+  release(tab, "middle")
+  finish_night(tab, true_labels)
+
+  // Ash meets Echo after a second, and Dusk after two.
+  wait(1s)
+  expect watch_meeting(tab, "middle", 3, 0) == Thrown {}
+  expect watch_meeting(tab, "west", 0, 1) == Thrown { sparks: Set.of(["red"]), has_flash: true }
 }
