@@ -9,13 +9,15 @@ import ./layout { Course, dish_y, ease, levels }
 import ./pen { Pen, disc, glow, ring }
 import ./potion { paint_drop, paint_puddle, rgb_of }
 
-pub fn paint_glimpse(pen: Pen, course: Course, glimpse: Glimpse, seconds: F64) {
+// `is_still` is for reduced motion. The drops run all the same, since they're the game.
+pub fn paint_glimpse(pen: Pen, course: Course, glimpse: Glimpse, now_ms: F64, is_still: Bool) {
+  seconds = if is_still { 0.0 } else { now_ms / 1000.0 }
   pen.line_cap = :round
   pen.line_join = :round
   leg = glimpse.flow.leg()
   for groove in 0..course.channel.width { paint_trail(pen, course, glimpse, groove) }
   if 1 <= leg <= stage_count and glimpse.has_meeting(leg - 1) {
-    paint_meeting(pen, course, glimpse, leg - 1)
+    paint_meeting(pen, course, glimpse, leg - 1, is_still)
   }
 
   for groove in 0..course.channel.width {
@@ -67,7 +69,7 @@ table flash_of(reaction: Reaction) -> Str {
 }
 
 // Every meeting makes a ripple. If its reaction can be seen, that throws sparks too.
-fn paint_meeting(pen: Pen, course: Course, glimpse: Glimpse, stage: Stage) {
+fn paint_meeting(pen: Pen, course: Course, glimpse: Glimpse, stage: Stage, is_still: Bool) {
   junction = course.channel.junctions[stage] else return
   y = levels[stage + 1]
   x = course.x_at(junction.deep, y)
@@ -75,6 +77,7 @@ fn paint_meeting(pen: Pen, course: Course, glimpse: Glimpse, stage: Stage) {
   (reach, opacity) = (age.sqrt(), 1.0 - age)
   ring(pen, x, y, 8.0 + 18.0 * reach, "rgb(235 245 255 / {0.8 * opacity})", thickness: 1.5)
 
+  if is_still { return }
   rgb = flash_of(glimpse.reaction(stage) else return)
   glow(pen, x, y, 30.0 + 45.0 * reach, rgb, opacity)
   for i in 0..18 {

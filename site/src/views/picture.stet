@@ -9,12 +9,11 @@ import ../rules/flow { Glimpse }
 // `glimpses` is empty for a clean pane, and otherwise has one for each of the glass's courses.
 pub view Picture(glass: Glass, glimpses: List<Glimpse>) {
   fn animate(canvas: HTMLCanvasElement) {
-    is_still = Window.matches_media("(prefers-reduced-motion: reduce)")
     loop {
       now = await Window.next_frame()
       pen = prepare(canvas, glass.width) else return
-      seconds = if is_still { 0.0 } else { now / 1000.0 }
-      for i, glimpse in glimpses { paint_glimpse(pen, glass.courses[i], glimpse, seconds) }
+      is_still = Window.matches_media("(prefers-reduced-motion: reduce)")
+      for i, glimpse in glimpses { paint_glimpse(pen, glass.courses[i], glimpse, now, is_still) }
     }
   }
 

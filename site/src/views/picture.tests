@@ -158,3 +158,37 @@ test "on clear glass, a reaction throws sparks of its color, and no reaction thr
   expect watch_meeting(tab, "middle", 3, 0) == Thrown {}
   expect watch_meeting(tab, "west", 0, 1) == Thrown { sparks: Set.of(["red"]), has_flash: true }
 }
+
+fn bubbles(tab: BrowserTab) -> List<Int> {
+  List.filled_by(15, i => drop_color(tab, "west", 31.0 + 3.0 * F64(i), 391.0).a)
+}
+
+test "with reduced motion the drops run, but the bubbles are still and no sparks fly" {
+  set_time_limit(2m)
+  is_reduced = each(true, false)
+  tab = open_game()
+  tab.set_reduced_motion(is_reduced)
+  dot(tab, 0, [1, 6])
+  tab.click("Release the west pane")
+  wait(2s)
+  expect [100.0, 284.0].map(y => hue(drop_color(tab, "west", course_of(0).x_at(1, y), y)))
+    == ["clear", "nothing"]
+  expect tab.count(css(".dishes b")) == 0
+  wait(4s)
+  expect tab.texts(css(".dishes b")) == ["fizzing clear liquid"]
+
+  filled = bubbles(tab)
+  wait(400ms)
+  expect filled.any(opacity => opacity > 0) and (bubbles(tab) == filled) == is_reduced
+
+  finish_night(tab, true_labels)
+  wait(2s)
+  thrown = watch_meeting(tab, "west", 0, 1)
+  expect thrown.sparks.is_empty() == is_reduced and thrown.has_flash != is_reduced
+
+  // A pane that's already been painted follows a change of mind.
+  tab.set_reduced_motion(not is_reduced)
+  tab.click("Watch again")
+  wait(2s)
+  expect watch_meeting(tab, "west", 0, 1).sparks.is_empty() != is_reduced
+}
