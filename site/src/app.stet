@@ -1,5 +1,6 @@
 import widgets/dialog
 import widgets/shortcuts
+import ./chimes
 import ./diary
 import ./rules/night { Bottle, bottles }
 import ./session
@@ -13,6 +14,7 @@ import ./views/notice { Notice }
 import ./views/shelf { Shelf }
 
 with session.Meddler = session.Nobody {}
+with chimes.Speaker = chimes.BrowserSpeaker {}
 
 type Shortcut = pick_up(Bottle) | undo
 
