@@ -144,7 +144,7 @@ test "the question stays when another tab plays another night" {
   other.click(inlet(0, 0))
   tab.click("Hand them in")
   expect tab.is_visible("8 of 8 right: Journeyman") and seals(tab) == ["Truth", "Wit"]
-  expect not tab.is_visible(changed_elsewhere)
+  expect not tab.is_visible(changed_elsewhere) and tab.is_focused(css("#verdict"))
 }
 
 type Meddling = swap | peel | cross | dot | release | hint | hand_in

@@ -17,3 +17,16 @@ test "the instructions play an example from tonight's book, and spend no pane" {
   tab.click("To the window")
   expect tab.count(css("dialog")) == 0 and tab.count(css(".inlet:enabled")) == 27
 }
+
+test "the example plays again and again, but just once with reduced motion" {
+  set_time_limit(2m)
+  is_reduced = each(true, false)
+  tab = open_game()
+  tab.set_reduced_motion(is_reduced)
+  tab.click("How to play")
+  wait(8s)
+  canvas = css(".rehearsal canvas.drops")
+  scale = tab.bounding_box(canvas).width / 250.0
+  expect hue(tab.color_at(canvas, 125.0 * scale, 424.0 * scale))
+    == if is_reduced { "yellow" } else { "nothing" }
+}
