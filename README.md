@@ -6,8 +6,9 @@ A puzzle in a web page. You have eight unlabeled bottles, a book of reactions an
 2. **Release.** Grooves lead the drops together in stages. Each meeting may fizz, change color, or make a compound that reacts farther down. Frost hides all that, and a pane runs only once.
 3. **Examine.** Click a dish on the sill for its *readings*, which are the ways that the book could explain it. You can watch each one run on a clear pane, and pencil it in.
 4. **Label** all eight, and hand them in. The frost melts, your panes run again in full color, and you earn up to four seals. The cat gives hints, at the price of one.
+5. **Undo** takes back a change to your notes, and so does Ctrl+Z or Cmd+Z.
 
-Each night has its own book and bottles. Its number is in the address, as in `/?night=12`, so a link gives a friend the same puzzle. Your games are kept in the browser.
+Each night has its own book and bottles. Its number is in the address, as in `/?night=12`, so a link gives a friend the same puzzle. The last is 9223372036854775806, which links to no next one. Your games are kept in the browser.
 
 It's written in Stet, whose pages are experimental, and it has only been tried in Chromium.
 
@@ -25,9 +26,9 @@ It's written in Stet, whose pages are experimental, and it has only been tried i
 - **Only the dishes can be examined** until the labels are handed in. Readings and hints come from the dishes, and never from a look in the bottles.
 - **Undo takes back the last action on the notes,** and Ctrl+Z or Cmd+Z does the same unless a dialog or menu is open. A step is a square, a tag, a peel, a whole penciled reading or one hint's marks, if it changed a mark. Undo goes back through all the steps, and there's no Redo. Dots and panes stay, a hint stays counted, and labels that were handed in can't be undone. The notes are saved but the steps aren't: they're forgotten on a reload, on leaving the night, and when another tab changes that night's notes.
 - **A hint crosses out just what its bottle can't hold,** so it rubs out that bottle's crosses on essences that are still possible. Being told of a clash, when no one bottle is to blame, is free.
-- **The labels that are judged are the ones that you were asked about.** If another tab changes that night's game while "Hand in these labels?" is open, the question closes, nothing is handed in, and the page says why.
-- **A damaged save is announced, and isn't mended.** All nights are saved as one text. If any of it can't be read, every night starts afresh, and the page says so until you dismiss that. The old text is kept in the browser under "diary.unread".
-- **With reduced motion the drops still run,** since they're the game. But no sparks fly, the bubbles are still, and a rehearsal plays just once.
+- **The labels that are judged are the ones that you were asked about.** If another tab changes that night's game while "Hand in these labels?" is open, the question closes, nothing is handed in, and the page says why. That stays until you dismiss it, try again or leave the night.
+- **A damaged save is announced, and isn't mended.** All nights are saved as one text. If any of it can't be read, every night starts afresh, and the page says so until you dismiss that, even after a reload. The next move, or dismissing it, moves the old text to "diary.unread" in the browser's storage. A tab that was already open keeps its nights, and has nothing to announce, unless another starts afresh before it next saves.
+- **With reduced motion the drops still run,** since they're the game. But a meeting only ripples, with no flash or sparks, the bubbles are still, and a rehearsal plays just once.
 
 Three panes that are poorly planned can leave you guessing. The page says how many labelings are left, and only the true one counts as right.
 
@@ -63,8 +64,11 @@ The proofs are about the functions in site/src/rules, for calls that return. The
 **Moves and seals**
 
 - No move changes a released pane or a game that's been handed in, and only handing in eight labels ends a game.
+- Handing in names a game, and ends only one that's still the same, so the labels that are judged are that game's. That it's the one that you were asked about is only tested.
 - No two bottles carry the same label. Marking a square changes no other, except that a label replaces any in its row or column.
-- A hint changes no other bottle's marks, except to take a label that it needs. Peeling the labels leaves the crosses, and no other move touches the notes.
+- A hint changes no other bottle's marks, except to take a label that it needs. Peeling the labels leaves the crosses, and no other move but Undo touches the notes.
+- Undo's move puts back just the notes that it's given, and changes no dot, pane, hint or game that's been handed in.
+- Straight after a step is recorded, undoing it gives the notes from just before it. An action that changes nothing adds no step, and being told of notes that the steps didn't lead to forgets them all. Going back several steps is only tested.
 - A hint that's been taken stays counted, and no other move counts as one.
 - Truth is earned just if every label is right, and the other seals only with it: Proof just if one way was left, Wit just if no hint was taken, and Thrift just if Proof was earned with a clean pane. None is counted twice.
 
@@ -75,19 +79,22 @@ Indexes and ranges are guarded wherever the compiler can't rule out a mistake. S
 ## What's only tested
 
 - That a book is always found, and that grooves don't cross.
-- That the whole page, with its readings, hints and questions, is the same for two shelves that give the same dishes. Three scenes are played with one such pair, and the canvas is compared at a few points.
+- That the whole page, with its readings, hints and questions, is the same for two shelves that give the same dishes. Four scenes are played with one such pair. The canvas is compared at a few points, and the chimes by their pitch and their moment.
 - That nights stay as they are. The books and bottles of the first 1,000 are pinned, with 161 far ones, 900 dishes and a saved game.
 - That three panes are enough. A simple planner is certain of every label on each of the first 40 nights.
 - That dotting and wiping change just the grooves that they should.
 - Which bottle a hint is about, whether it's called a mistake, and that the page counts each hint that it tells.
+- That each action is one step for Undo, when the steps are forgotten, and its keys. Drawn actions in two tabs are compared with a list of all that the notes have been.
+- That the question closes, and nothing is handed in, whichever way another tab changes the game.
+- That a damaged save is announced, and that each link opens the night that it names.
 - That the cat's answer goes once the dishes or the notes change.
 - That the arrow keys change nothing in a game, and a number picks up its bottle, whichever of the page's controls has the focus. An open dialog or menu keeps the numbers to itself.
 - The order of the readings, the count of right labels, and the rank.
-- All that the page prints, paints and does: the book, the dishes, the frost, the three speeds, hints, the verdict, reloading, several tabs, damaged storage and small screens.
+- All that the page prints, paints and does: the book, the dishes, the frost, the sparks, the three speeds, reduced motion, turning the sound off, hints, the verdict, reloading, several tabs, damaged storage and small screens.
 
 Tests also compare the search with trying every labeling, and the check for twins with really trading two names.
 
-No test listens to the chimes, looks for the sparks of a meeting on clear glass, or asks for reduced motion.
+The tests hear which notes are struck, but not what the browser makes of them.
 
 ## The code
 
@@ -98,15 +105,16 @@ It's in site/src, with each file's tests beside it.
 | rules/ | The game and its claims, with no vars or views. Start with book, drop and channel. |
 | paint/ | The drawing on the canvases. |
 | views/ | The markup, and its styles. |
-| session, diary | The state of the night that's being played, and what's saved. |
+| session, diary | The state of the night that's being played, what's saved, and the steps for Undo. |
 
 A saved game holds only dots and notes, and its book and bottles come from the night's number. So a change to how those are invented changes every saved game and shared link. The tests in rules/night.tests are there to catch that.
 
-The port `Meddler`, in session.stet, lets a test shuffle the bottles and keep the book. The real page never does.
+The port `Meddler`, in session.stet, lets a test shuffle the bottles and keep the book. The real page never does. The port `Speaker`, in chimes.stet, lets a test listen.
 
-The page uses Stet's look, icons, dialogs, menus, shortcuts and data table. It leaves these parts:
+The page uses Stet's look, icons, dialogs, menus, shortcuts, undo history and data table. It leaves these parts:
 
 - The notes aren't a data table, since they're a fixed board of 64 toggles with nothing to sort or type. Nor is the book, which is a list of pairs under headings.
 - Dragging a bottle doesn't use extra/sortable, since the bottle stays on its shelf and nothing is reordered.
 - On a phone the panes are swiped and aren't tabs, since they're one picture.
 - The cat's words aren't toasts or tooltips, since they have to stay while you think.
+- The two warnings are the look's alerts and not toasts. They stay while you play, and a toast would lie over the notes or the bottles.
