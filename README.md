@@ -24,6 +24,12 @@ It's written in Stet, whose pages are experimental, and it has only been tried i
 - **The book is regenerated if two substances could trade names** without changing any reaction. It's also regenerated if a larger shuffle of the essences' names could go unnoticed.
 - **Animation speed never changes which drops meet.** A cascade is worked out whole, by a function that's given no time or speed, and the animation only reads it.
 - **Only the dishes can be examined** until the labels are handed in. Readings and hints come from the dishes, and never from a look in the bottles.
+- **A pane's outlook says what releasing it could leave.** Until the labels are handed in, each unreleased pane with a dot has one. The ways left to label the shelf are grouped by the dishes that they'd give on that pane, and the line is the first that applies: "Nothing left to learn." if one way is left, "Would tell you nothing." if there's one group, "Sure to settle it." if every group has one way, and otherwise "At worst 1,234 ways left.", with the size of the largest group.
+- **A dish's forecast lists each look that it could have,** with how many of the ways left would give it. The most come first, and ties go alphabetically, ignoring capitals. Each dotted dish of such a pane has one while more than one way is left, and it closes once that's no longer so. The chosen look has the readings that it would have if it landed, which can be watched but not penciled in. If your notes rule it out, they're listed without the notes. It's the top one at first, and stays chosen as the counts change, for as long as it's listed.
+- **Outlooks and forecasts are never wrong, give nothing away, and are free.** They go by the dishes that have landed and that pane's own dots, and not by your notes, other panes' dots or drops that are still running. The counts add up to the ways left, the dish that lands has one of the looks, and a pane never leaves more ways than its outlook allowed. Looking isn't a hint or a step for Undo, and saves nothing.
+- **Every list of readings is summed up,** by the essences that each bottle has in it, alphabetically.
+- **Foresight is for leaving nothing to luck.** It comes only with Thrift, and is earned if the pane that brought the ways down to one was sure to, going by all the panes released before it, landed or not. Dots on an unreleased pane don't count. A pane that was released before there were forecasts never earns it, though it counts as released earlier, so a game that was finished then keeps its seals and rank. Five seals make a Grand Alchemist.
+- **At dawn the notes are marked.** A right label keeps its tick, a wrong one says "wrong", and that bottle's true square says "true", even if it was crossed out.
 - **Undo takes back the last action on the notes,** and Ctrl+Z or Cmd+Z does the same unless a dialog or menu is open. A step is a square, a tag, a peel, a whole penciled reading or one hint's marks, if it changed a mark. Undo goes back through all the steps, and there's no Redo. Dots and panes stay, a hint stays counted, and labels that were handed in can't be undone. The notes are saved but the steps aren't: they're forgotten on a reload, on leaving the night, and when another tab changes that night's notes.
 - **A hint crosses out just what its bottle can't hold,** so it rubs out that bottle's crosses on essences that are still possible. Being told of a clash, when no one bottle is to blame, is free.
 - **The labels that are judged are the ones that you were asked about.** If another tab changes that night's game while "Hand in these labels?" is open, the question closes, nothing is handed in, and the page says why. That stays until you dismiss it, try again or leave the night.
