@@ -8,6 +8,7 @@
   --font-size: 1rem;
   --spacing: 0.25rem;
   --brass: #e9c476;
+  --foretold: #b4cdf5;
   --parchment: #f0e3c4;
   --ink: #33230f;
   --faded-ink: #6b5636;

@@ -30,6 +30,11 @@ pub fn dot_west_pane(tab: BrowserTab) {
 
 pub const west_dishes: List<Text> = ["red liquid", "green liquid", "fizzing red Pearl"]
 
+// The outlooks of the west, middle and east panes, with "" where there's none.
+pub fn outlooks(tab: BrowserTab) -> List<Text> {
+  ["west", "middle", "east"].map(pane => tab.texts(css(".pane-{pane} .outlook")).join(""))
+}
+
 pub fn release(tab: BrowserTab, pane: Str) {
   tab.click("Release the {pane} pane")
   wait(6s)

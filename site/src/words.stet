@@ -2,6 +2,7 @@
 import ./rules/book { Book }
 import ./rules/channel { Cascade, Stage }
 import ./rules/drop { Look }
+import ./rules/forecast { Outlook }
 import ./rules/hints { Answer, Hint }
 import ./rules/notes { Notes }
 
@@ -35,6 +36,15 @@ pub fn tell_readings(agreeing: Int, listed: Int) -> Text {
 pub fn tell_odds(solution_count: Int) -> Text {
   if solution_count == 1 { return "Only one way to label the shelf is left." }
   "{solution_count.with_commas()} ways to label the shelf are left."
+}
+
+pub fn tell_outlook(outlook: Outlook) -> Text {
+  match outlook {
+    :nothing_left => "Nothing left to learn."
+    :tells_nothing => "Would tell you nothing."
+    :settles => "Sure to settle it."
+    :at_worst(most) => "At worst {most.with_commas()} ways left."
+  }
 }
 
 pub fn tell_answer(answer: Answer, notes: Notes) -> Text {

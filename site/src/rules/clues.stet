@@ -101,6 +101,17 @@ pub fn Clue.imagine(self, book: Book, labels: Labels) -> Cascade {
   run(book, @dish, @dots, bottle => labels[bottle] else panic("the labels have to cover the clue"))
 }
 
+// What these dots would leave in their dish if these labels were true.
+pub fn would_show(book: Book, dish: Dish, dots: Dots, labels: Labels) -> Look? {
+  claim result == look_under(book, dish, dots, labels)
+
+  run(book, dish, dots, bottle => labels[bottle] else panic("every dot needs a label")).dish()
+}
+
+pub spec fn look_under(book: Book, dish: Dish, dots: Dots, labels: Labels) -> Look? {
+  channels[dish].run(book, top_row(labels, dots)).dish()
+}
+
 // From here to `is_solution` is what the search has to find. It shares no code with the search but
 // the cascade and `Notes.allows`, which have claims of their own.
 spec fn covers(labels: Labels, clue: Clue) -> Bool {

@@ -33,6 +33,10 @@
 
 @keyframes dab { from { scale: 1.5; opacity: 0; } }
 
+/* The line keeps its room while it's empty, so that the first dot doesn't move Release. */
+.prospect { min-height: 1.2rem; }
+.outlook { margin: 0; color: var(--foretold); font-style: italic; line-height: 1.2rem; text-align: center; }
+
 footer { display: flex; align-items: center; justify-content: center; gap: 0.4rem; min-height: 2.4rem; }
 footer:empty { min-height: 0; }
 

@@ -1,8 +1,10 @@
 // The window, with its three panes.
 import ../paint/glass { Glass }
 import ../paint/layout { course_of, dot_y, pane_height, pane_width }
+import ../rules/forecast { plan_for }
 import ../rules/panes { Dish, Pane, numeral, pane_of }
 import ../session
+import ../words
 import ./picture { Picture }
 import ./sill { Sill }
 
@@ -26,6 +28,9 @@ view PaneView(pane: Pane) {
       for dish in pane.dishes() { <Inlets dish={dish}/> }
     </div>
     <Sill pane={pane}/>
+    if not session.current.is_spent(pane) and not session.current.is_over {
+      <Prospect pane={pane}/>
+    }
     <footer tabindex="-1"><PaneButtons pane={pane}/></footer>
   </section>
 }
@@ -51,6 +56,16 @@ view Inlets(dish: Dish) {
       if dot is some(bottle) { "{bottle + 1}" }
     </button>
   }
+}
+
+// An outlook is slow to work out, so it follows `plan`, and not the notes or the other panes.
+view Prospect(pane: Pane) {
+  live plan = plan_for(session.current, pane)
+  live outlook = @plan.outlook(session.tonight.book, session.solutions)
+
+  <div class="prospect" aria-live="polite">
+    if session.current.can_release(pane) { <p class="outlook">{words.tell_outlook(@outlook)}</p> }
+  </div>
 }
 
 view PaneButtons(pane: Pane) {

@@ -1,5 +1,7 @@
-import test_tabs { css }
-import ../steps { dot, inlet, open_game }
+import test_tabs { css, wait }
+import ../steps {
+  dot, dot_west_pane, finish_night, inlet, label, open_game, outlooks, release, true_labels,
+}
 
 with test_tabs
 
@@ -29,4 +31,50 @@ test "Wipe clears only its own pane" {
   dot(tab, 3, [4])
   tab.click("Wipe the west pane")
   expect tab.texts(css(".dotted")) == ["4"]
+}
+
+test "an outlook follows its pane's dots, in every tab, and goes with a wipe" {
+  set_time_limit(2m)
+  (tab, other) = (open_game(), open_game())
+  expect outlooks(tab) == ["", "", ""]
+  dot(tab, 0, [1])
+  expect outlooks(tab) == ["Would tell you nothing.", "", ""]
+  tab.click(inlet(0, 1))
+  expect outlooks(tab) == ["Would tell you nothing.", "", ""]
+  tab.press("5")
+  tab.click(inlet(0, 1))
+  expect outlooks(tab) == ["At worst 14,400 ways left.", "", ""]
+  label(tab, 1, "Ash")
+  expect outlooks(tab) == ["At worst 14,400 ways left.", "", ""]
+    and outlooks(other) == outlooks(tab)
+  tab.click("Wipe the west pane")
+  expect outlooks(tab) == ["", "", ""] and outlooks(other) == outlooks(tab)
+}
+
+test "outlooks go by the dishes that have landed, and not by other dots or running drops" {
+  set_time_limit(2m)
+  tab = open_game()
+  dot_west_pane(tab)
+  expect outlooks(tab) == ["At worst 142 ways left.", "", ""]
+  dot(tab, 5, [6, 7])
+  dot(tab, 7, [1, 2])
+  unsure = "At worst 14,400 ways left."
+  expect outlooks(tab) == ["At worst 142 ways left.", unsure, unsure]
+  tab.click("Release the west pane")
+  wait(3s)
+  expect outlooks(tab) == ["", unsure, unsure]
+  wait(3s)
+  expect tab.texts(css(".odds")) == ["2 ways to label the shelf are left."]
+  expect outlooks(tab) == ["", "Sure to settle it.", "Would tell you nothing."]
+  release(tab, "middle")
+  expect outlooks(tab) == ["", "", "Nothing left to learn."]
+}
+
+test "no outlook shows at dawn" {
+  set_time_limit(2m)
+  tab = open_game()
+  dot(tab, 4, [1])
+  expect outlooks(tab) == ["", "Would tell you nothing.", ""]
+  finish_night(tab, true_labels)
+  expect outlooks(tab) == ["", "", ""]
 }
