@@ -81,6 +81,9 @@ dialog.paper p { color: var(--ink); }
 .readings tr { --row-background: #fffaeb; }
 .readings tr:has([aria-current]) { --row-background: #f7d683; }
 
+.holdings { margin: 0; padding: 0; font-size: 0.95rem; line-height: 1.25; list-style: none; }
+.holdings li { margin: 0; }
+
 .bench { display: grid; grid-template: auto 1fr auto / 100%; }
 .hearth { display: grid; grid-template-columns: 5.8rem minmax(0, 1fr); gap: 0.6rem; align-items: end; margin-top: 0.6rem; }
 

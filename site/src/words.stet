@@ -5,6 +5,7 @@ import ./rules/drop { Look }
 import ./rules/forecast { Outlook }
 import ./rules/hints { Answer, Hint }
 import ./rules/notes { Notes }
+import ./rules/substance { Essence }
 
 // As in "fizzing red Pearl" or "clear liquid".
 pub fn describe(look: Look) -> Text {
@@ -57,8 +58,10 @@ pub fn tell_answer(answer: Answer, notes: Notes) -> Text {
 
 fn tell_hint(given: Hint, notes: Notes) -> Text {
   opening = if given.corrects(notes) { "Tsk. There’s a mistake in your notes." } else { "Mrrp." }
-  "{opening} Going by the dishes, bottle {given.bottle + 1} can only be {either(given.possible.map(essence => essence.title))}. I’ve marked it for you."
+  "{opening} Going by the dishes, bottle {given.bottle + 1} can only be {one_of(given.possible)}. I’ve marked it for you."
 }
+
+pub fn one_of(possible: [Essence]) -> Text { either(possible.map(essence => essence.title)) }
 
 // As in "Ash, Dusk or Echo".
 fn either(names: [Str]) -> Text {

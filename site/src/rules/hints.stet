@@ -10,9 +10,17 @@ pub data Hint { bottle: Bottle, possible: List<Essence> }
 // In a clash the notes can't all be right, though each bottle's could be.
 pub type Answer = hint(Hint) | clash | nothing_to_add
 
+// The essences that a bottle has in some list of labels, alphabetically.
+pub fn essences_of(bottle: Bottle, listed: [Labels]) -> List<Essence> {
+  claim every essence in essences {
+    result.has(essence) == (any labels in listed { labels[bottle] == essence })
+  }
+
+  essences.filter(essence => listed.any(labels => labels[bottle] == essence))
+}
+
 fn hint_about(bottle: Bottle, solutions: [Labels]) -> Hint {
-  possible = essences.filter(essence => solutions.any(labels => labels[bottle] == essence))
-  Hint { bottle, possible }
+  Hint { bottle, possible: essences_of(bottle, solutions) }
 }
 
 // Whether the bottle's own label or crosses rule out all that it could hold.

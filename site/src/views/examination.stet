@@ -3,6 +3,7 @@ import fields
 import extra/data_table
 import widgets/dialog
 import ../rules/clues { Clue }
+import ../rules/hints { essences_of }
 import ../rules/notes { Labels, Notes }
 import ../rules/panes { numeral }
 import ../session
@@ -79,4 +80,9 @@ view Readings(clue: Clue, readings: List<Labels>, shown: Int, on.choose: Int) {
       }
     }
   </data_table.Table>
+  <ul class="holdings" aria-label="What each bottle is in these readings">
+    for bottle in @poured {
+      <li><b>"No. {bottle + 1}"</b>" is {words.one_of(essences_of(bottle, readings))}."</li>
+    }
+  </ul>
 }

@@ -58,3 +58,20 @@ test "a dish where nothing happened is a clue too" {
   tab.click(css("#dish-0"))
   expect tab.texts(css(".story li")) == ["Cinder and Ash don’t react."]
 }
+
+test "the readings are summed up for each bottle, whichever list is shown" {
+  set_time_limit(2m)
+  (tab, other) = (open_game(), open_game())
+  dot(tab, 0, [1, 5])
+  release(tab, "west")
+  tab.click(css("#dish-0"))
+  unnarrowed: List<Text> = [
+    "No. 1 is Ash, Cinder, Dusk or Fable.",
+    "No. 5 is Ash, Cinder, Dusk or Fable.",
+  ]
+  expect tab.texts(css(".holdings li")) == unnarrowed
+  label(other, 1, "Cinder")
+  expect tab.texts(css(".holdings li")) == ["No. 1 is Cinder.", "No. 5 is Dusk or Fable."]
+  label(other, 1, "Hush")
+  expect tab.texts(css(".holdings li")) == unnarrowed
+}
