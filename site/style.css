@@ -60,6 +60,13 @@ dialog.paper::backdrop { background: #0a0608b3; }
 dialog.paper p { color: var(--ink); }
 .paper .primary { border-color: #6e2320; background: #6e2320; color: var(--parchment); }
 
+/* A forecast is on tracing paper, so that it isn't taken for a dish that has landed. */
+dialog.foretold { width: min(60rem, 100vw - 1rem); border: 2px dashed #27407e; background: #dde7f6; box-shadow: 0 4px 14px #0009; }
+
+/* It hangs from the top, so that the looks stay under the pointer as their readings change. */
+dialog.foretold { margin-block: 3dvh auto; }
+dialog.foretold h2 { color: #27407e; }
+
 /* A spread is a rehearsal with its explanation beside it. */
 .spread { display: grid; grid-template-columns: 15rem minmax(0, 1fr); gap: 1.25rem; align-items: start; }
 .spread > div { display: grid; grid-template-columns: 100%; gap: 0.7rem; line-height: 1.35; }

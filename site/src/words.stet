@@ -2,7 +2,7 @@
 import ./rules/book { Book }
 import ./rules/channel { Cascade, Stage }
 import ./rules/drop { Look }
-import ./rules/forecast { Outlook }
+import ./rules/forecast { Chance, Outlook }
 import ./rules/hints { Answer, Hint }
 import ./rules/notes { Notes }
 import ./rules/substance { Essence }
@@ -32,6 +32,21 @@ pub fn tell_readings(agreeing: Int, listed: Int) -> Text {
   } else {
     "The book and your notes allow {readings} of these bottles. Pick one to see how it would run."
   }
+}
+
+// A look that hasn't landed can't show that the notes are wrong.
+pub fn tell_foretold_readings(look: Look, agreeing: Int, listed: Int) -> Text {
+  readings = listed.with_noun("reading", "readings")
+  if agreeing == 0 {
+    "Your notes rule out {describe(look)}. Without them, it would have {readings}."
+  } else {
+    "If it landed as {describe(look)}, the book and your notes would allow {readings}. Pick one to see how it would run."
+  }
+}
+
+// The most ways come first, and ties go alphabetically.
+pub fn in_listed_order(chances: [Chance]) -> List<Chance> {
+  chances.sorted_by(chance => (-chance.ways, describe(chance.look).lower_ascii()))
 }
 
 pub fn tell_odds(solution_count: Int) -> Text {

@@ -6,7 +6,7 @@ import ./drop { Look }
 import ./game { Dots, Game }
 import ./night { Bottle }
 import ./notes { Labels }
-import ./panes { Dish, Pane, channels_per_pane }
+import ./panes { Dish, Pane, channels, channels_per_pane, pane_of }
 
 // The dots above one pane's dishes, from left to right.
 pub data Plan { pane: Pane, dots: [Dots; channels_per_pane] }
@@ -79,6 +79,38 @@ fn look_number(seen: Look?) -> Int {
   }
 
   1 + (compound * 8 + Int(look.color)) * 2 + Int(look.is_fizzing)
+}
+
+// One look that a dish could have, and how many of the ways that are left would give it.
+pub data Chance { look: Look, ways: Int }
+
+pub fn has_forecast(game: Game, dish: Dish, way_count: Int) -> Bool {
+  way_count > 1 and game.can_release(pane_of(dish)) and is_dotted(dish, game.dots[dish])
+}
+
+fn is_dotted(dish: Dish, dots: Dots) -> Bool {
+  dots[..channels[dish].width].any(dot => dot is not none)
+}
+
+pub fn chances_of(book: Book, dish: Dish, dots: Dots, ways: [Labels]) -> List<Chance> {
+  claim every chance in result {
+    0 < chance.ways == ways.count(labels => look_under(book, dish, dots, labels) == chance.look)
+  }
+
+  claim every labels in ways {
+    if look_under(book, dish, dots, labels) is some(look) {
+      any chance in result { chance.look == look }
+    }
+  }
+
+  claim result.all_distinct(chance => chance.look)
+
+  var counts = Map<Look, Int>()
+  for seen in looks_in(book, dish, dots, ways) {
+    if seen is some(look) { counts.increment(look) }
+  }
+
+  counts.map((look, count) => Chance { look, ways: count })
 }
 
 // The dish's look under each of the ways. Those that agree on its bottles share one cascade, so at

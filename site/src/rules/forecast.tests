@@ -61,7 +61,20 @@ fn dishes_of(night: Night, game: Game, pane: Pane) -> List<Clue> {
   pane.dishes().filter_map(dish => observe(night, dish, game.dots[dish]))
 }
 
-test "through a whole night, each outlook is the plain model's, and its pane keeps to it" (
+fn expect_true_forecast(night: Night, game: Game, dish: Dish, ways: [Labels]) {
+  dots = game.dots[dish]
+  expect has_forecast(game, dish, ways.size) == (ways.size > 1 and dots != no_dots)
+
+  landed = observe(night, dish, dots) else return
+  chances = chances_of(night.book, dish, dots, ways)
+  groups = ways.group_by(labels => plain_look(night.book, dish, dots, labels))
+  expect chances.size == groups.size
+  expect chances.all(chance => groups.get(chance.look)?.size == chance.ways)
+  expect chances.sum(chance => chance.ways) == ways.size
+  expect chances.any(chance => chance.look == landed.look)
+}
+
+test "through a whole night, outlooks and forecasts are the plain model's, and come true" (
   number: u16,
   seed: u16,
 ) {
@@ -73,6 +86,7 @@ test "through a whole night, each outlook is the plain model's, and its pane kee
     dot_at_random(edit game, pane, edit rng)
     outlook = plan_for(game, pane).outlook(night.book, ways)
     expect outlook == plain_outlook(night.book, game, pane, ways)
+    for dish in pane.dishes() { expect_true_forecast(night, game, dish, ways) }
 
     found.append(dishes_of(night, game, pane))
     left = solutions(night.book, found)

@@ -21,34 +21,39 @@ fn row_for(clue: Clue, position: Int, labels: Labels) -> Reading {
   Reading { position, first: names[0], second: names[1], third: names[2], fourth: names[3] }
 }
 
-pub view Examination(clue: Clue, notes: Notes, on.close) {
+// A dish's readings, and the one that's being watched. If the notes leave none, they're set aside.
+pub helper study_of(given: Clue, notes: Notes) {
   var position = 0
-  live agreeing = clue.readings(session.tonight.book, notes)
-  live readings = if @agreeing.is_empty() {
-    clue.readings(session.tonight.book, Notes())
+  pub live clue = given
+  pub live agreeing = given.readings(session.tonight.book, notes)
+
+  pub live readings = if @agreeing.is_empty() {
+    given.readings(session.tonight.book, Notes())
   } else {
     @agreeing
   }
 
   // Another tab may change the notes, and so shorten the list.
-  live shown = min(@position, @readings.size - 1)
-  live cascade = clue.imagine(session.tonight.book, @readings[@shown])
+  pub live shown = min(@position, @readings.size - 1)
+  pub live reading = @readings[@shown]
+
+  pub fn choose(position: Int) { @position = position }
+}
+
+pub view Examination(clue: Clue, notes: Notes, on.close) {
+  live study = study_of(clue, notes)
 
   fn pencil_in() {
-    session.pencil_in(@readings[@shown])
+    session.pencil_in(@study.reading)
     on.close()
   }
 
   <dialog.Dialog class="paper light" aria-label="Dish {numeral(clue.dish)}" on.close={on.close()}>
     <h2>"Dish {numeral(clue.dish)}: {words.describe(clue.look)}"</h2>
-    <div class="spread">
-      <Rehearsal key={@readings[@shown]} cascade={@cascade}/>
-      <div>
-        <p class="summary">{words.tell_readings(@agreeing.size, @readings.size)}</p>
-        <Readings clue={clue} readings={@readings} shown={@shown} on.choose={@position = value}/>
-        <Story cascade={@cascade}/>
-      </div>
-    </div>
+    <Study
+      study={@study}
+      summary={words.tell_readings(@study.agreeing.size, @study.readings.size)}
+    />
     <footer>
       <button on.click={on.close()}>"Close"</button>
       if not session.current.is_over {
@@ -56,6 +61,24 @@ pub view Examination(clue: Clue, notes: Notes, on.close) {
       }
     </footer>
   </dialog.Dialog>
+}
+
+pub view Study(study: study_of, summary: Str) {
+  live cascade = study.clue.imagine(session.tonight.book, study.reading)
+
+  <div class="spread">
+    <Rehearsal key={study.reading} cascade={@cascade}/>
+    <div>
+      <p class="summary">{summary}</p>
+      <Readings
+        clue={study.clue}
+        readings={study.readings}
+        shown={study.shown}
+        on.choose={study.choose(value)}
+      />
+      <Story cascade={@cascade}/>
+    </div>
+  </div>
 }
 
 view Readings(clue: Clue, readings: List<Labels>, shown: Int, on.choose: Int) {

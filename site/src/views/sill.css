@@ -1,5 +1,5 @@
-.dishes { display: grid; grid-template-columns: repeat(3, minmax(0, 1fr)); margin: 0; padding: 0; list-style: none; }
-.dishes li { position: relative; display: grid; grid-template-columns: 100%; margin: 0; padding: 0.55rem 2px 0; }
+.dishes { display: grid; grid-template-columns: repeat(3, minmax(0, 1fr)); margin: 0; padding: 0; outline: none; list-style: none; }
+.dishes li { position: relative; display: grid; grid-template-columns: 100%; min-height: 2.1rem; margin: 0; padding: 0.55rem 2px 0; }
 
 /* Each numeral is a brass plate on the edge of the sill. */
 .numeral {
@@ -31,7 +31,7 @@
 }
 
 /* This stretches the button over the dish that's painted above it. */
-.caption::before { content: ""; position: absolute; inset: -26cqw 0 100%; }
+.caption::before, .forecast::before { content: ""; position: absolute; inset: -26cqw 0 100%; }
 b { font-weight: 400; }
 
 small {
@@ -45,3 +45,22 @@ small {
 
 .fits { color: #8fdcab; }
 .clashes { border-color: #b23a30; background: #b23a30; color: white; }
+
+/* A forecast is dashed and pale blue, so that it isn't taken for a dish that has landed. */
+.forecast { position: relative; display: grid; place-items: center; min-height: 0; padding: 0; line-height: 1.1; }
+.forecast small { border-style: dashed; color: var(--foretold); }
+.forecast:hover small { border-style: solid; }
+
+.unknown {
+  position: absolute;
+  bottom: calc(100% + 0.55rem + 7.5cqw);
+  display: grid;
+  place-content: center;
+  width: 20cqw;
+  height: 9.4cqw;
+  border: 1.5px dashed #27407e;
+  border-radius: 50%;
+  color: #27407e;
+  font-size: 6.5cqw;
+  font-weight: 700;
+}

@@ -1,17 +1,21 @@
 // The captions under a pane's dishes.
 import ../rules/clues { Clue }
-import ../rules/panes { Pane, numeral }
+import ../rules/forecast { has_forecast }
+import ../rules/panes { Dish, Pane, numeral }
 import ../session
 import ../words
 import ./examination { Examination }
+import ./forecast_sheet { ForecastSheet }
 
 pub view Sill(pane: Pane) {
-  <ul class="dishes">
+  <ul class="dishes" tabindex="-1">
     for dish in pane.dishes() {
       <li>
         <span class="numeral">{numeral(dish)}</span>
         if session.found.first_where(clue => clue.dish == dish) is some(clue) {
           <Caption clue={clue}/>
+        } else if has_forecast(session.current, dish, session.solutions.size) {
+          <ForecastButton dish={dish}/>
         }
       </li>
     }
@@ -37,4 +41,20 @@ view Caption(clue: Clue) {
   if @is_examining {
     <Examination clue={clue} notes={@notes} on.close={@is_examining = false}/>
   }
+}
+
+// This view goes when its dish has no forecast, and that closes the sheet for good.
+view ForecastButton(dish: Dish) {
+  var is_open = false
+
+  <button
+    class="plain forecast"
+    id="forecast-{dish}"
+    aria-label="Forecast for dish {numeral(dish)}"
+    on.click={@is_open = true}
+  >
+    <span class="unknown">"?"</span>
+    <small>"forecast"</small>
+  </button>
+  if @is_open { <ForecastSheet dish={dish} on.close={@is_open = false}/> }
 }

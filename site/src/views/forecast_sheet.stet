@@ -1,0 +1,66 @@
+// A look at a dish before its pane is released: how it could land, and what each look would mean.
+import widgets/dialog
+import ../rules/clues { Clue }
+import ../rules/drop { Look }
+import ../rules/forecast { Chance, chances_of }
+import ../rules/panes { Dish, numeral }
+import ../session
+import ../words
+import ./examination { Study, study_of }
+
+pub view ForecastSheet(dish: Dish, on.close) {
+  live dots = session.current.dots[dish]
+  live chances =
+    words.in_listed_order(chances_of(session.tonight.book, dish, @dots, session.solutions))
+  var picked = @chances[0].look
+
+  // A landing, or another tab's dot, may take the look that was picked off the list.
+  live chosen = if @chances.any(chance => chance.look == @picked) {
+    @picked
+  } else {
+    @chances[0].look
+  }
+
+  live clue = Clue { dish, dots: @dots, look: @chosen }
+  live title = "Forecast for dish {numeral(dish)}"
+
+  <dialog.Dialog class="paper light foretold" aria-label={@title} on.close={on.close()}>
+    <h2>{@title}</h2>
+    <p class="caveat">"This dish is still dry. Here is how it could land, and looking is free."</p>
+    <div class="sheet">
+      <Looks chances={@chances} chosen={@chosen} on.choose={@picked = value}/>
+      <IfItLanded key={@clue} clue={@clue}/>
+    </div>
+    <footer><button on.click={on.close()}>"Close"</button></footer>
+  </dialog.Dialog>
+}
+
+view Looks(chances: List<Chance>, chosen: Look, on.choose: Look) {
+  <div role="radiogroup" aria-labelledby="looks-heading">
+    <p id="looks-heading">"Looks, and how many ways give each"</p>
+    <div class="looks">
+      for chance in chances key chance.look {
+        <label>
+          <input
+            type="radio"
+            name="look"
+            checked={chance.look == chosen}
+            autofocus={chance.look == chosen}
+            on.change={on.choose(chance.look)}
+          />
+          <span>"{words.describe(chance.look)} "</span>
+          <b>{chance.ways.with_commas()}</b>
+        </label>
+      }
+    </div>
+  </div>
+}
+
+view IfItLanded(clue: Clue) {
+  live study = study_of(clue, session.current.notes)
+
+  <Study
+    study={@study}
+    summary={words.tell_foretold_readings(clue.look, @study.agreeing.size, @study.readings.size)}
+  />
+}
