@@ -155,6 +155,7 @@ test "whatever the damage, the nights are never lost without a word that stays u
     first_diary[..first_diary.size / 2],
     first_diary.replace("[0,4,", "[0,8,"),
     first_diary.replace(`null,"echo"`, `"echo","echo"`),
+    first_diary.replace(`"is_over"`, `"release_order":["east"],"is_over"`),
   )
   tab = open_blank_tab()
   tab.store(:local, "diary", damaged)

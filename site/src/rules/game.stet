@@ -28,7 +28,11 @@ pub type Game {
   pub readonly notes: Notes,
   pub readonly was_helped: Bool = false,
   pub readonly is_over: Bool = false,
+  // This leaves out any pane that was released before there were forecasts.
+  pub readonly release_order: List<Pane> = [],
 }
+  claim every pane in @release_order { @spent[Int(pane)] }
+  claim @release_order.all_distinct(pane => pane)
 
 pub Game is Json
 
@@ -69,6 +73,13 @@ pub fn Game.play(edit self, move: Move) {
         or (move == Move.release(pane) and (old self).can_release(pane)))
   }
 
+  // A release takes the next place in the order, and nothing else changes that.
+  claim if move is :release(pane) and (old self).can_release(pane) {
+    @release_order == old @release_order + [pane]
+  } else {
+    @release_order == old @release_order
+  }
+
   // A hint stays counted, and nothing else counts as one.
   claim @was_helped == (old @was_helped or (move is :take_hint(_) and not old @is_over))
 
@@ -101,7 +112,10 @@ pub fn Game.play(edit self, move: Move) {
       [left, center, right] = pane.dishes()
       (@dots[left], @dots[center], @dots[right]) = (no_dots, no_dots, no_dots)
     }
-    :release(pane) => if @can_release(pane) { @spent[Int(pane)] = true }
+    :release(pane) => if @can_release(pane) {
+      @spent[Int(pane)] = true
+      @release_order.push(pane)
+    }
     :mark(bottle, essence, mark) => @notes.set_mark(bottle, essence, mark)
     :peel_labels => @notes.peel_labels()
     :take_hint(hint) => {

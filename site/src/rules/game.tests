@@ -43,3 +43,11 @@ test "a game reads back as it was saved" (moves: List<Move>) {
   game = after(moves)
   expect json.try_decode<Game>(json.encode(game)) == game
 }
+
+test "panes are remembered in the order that they were released, once each" {
+  game = after([
+    :dot(0, 0, 1), :release(:east), :dot(8, 0, 1), :release(:east), :release(:west),
+    :release(:east),
+  ])
+  expect game.release_order == [:east, :west]
+}

@@ -1,5 +1,6 @@
 // The grooves that are cut in the three panes. Each pane has a channel of two grooves, one of three
 // and one of four.
+import json { Json }
 import ./channel { Channel, Groove, Junction }
 
 pub const channels_per_pane = 3
@@ -9,6 +10,8 @@ pub table Pane | title: Str {
   middle       | "Middle"
   east         | "East"
 }
+
+pub Pane is Json
 
 fn joins(side: Groove, deep: Groove) -> Junction? {
   require side != deep

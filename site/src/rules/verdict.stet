@@ -1,13 +1,17 @@
 // The master's judgment of a night's work.
+import ./book { Book }
+import ./clues { Clue, solutions }
+import ./forecast { plan_for }
 import ./game { Game }
 import ./night { Shelf, bottle_count, bottles }
-import ./panes { Pane }
+import ./panes { Pane, pane_of }
 
-pub table Seal | title: Str | meaning: Str {
-  truth        | "Truth"    | "Every label right"
-  proof        | "Proof"    | "No guess needed"
-  wit          | "Wit"      | "No hint taken"
-  thrift       | "Thrift"   | "Proved with a pane to spare"
+pub table Seal | title: Str  | meaning: Str {
+  truth        | "Truth"     | "Every label right"
+  proof        | "Proof"     | "No guess needed"
+  wit          | "Wit"       | "No hint taken"
+  thrift       | "Thrift"    | "Proved with a pane to spare"
+  foresight    | "Foresight" | "Left nothing to luck"
 }
 
 pub table rank(seal_count: Int) -> Str {
@@ -15,18 +19,43 @@ pub table rank(seal_count: Int) -> Str {
   1    => "Apprentice"
   2    => "Journeyman"
   3    => "Adept"
-  else => "Master Alchemist"
+  4    => "Master Alchemist"
+  else => "Grand Alchemist"
 }
 
-expect [0, 1, 2, 3, 4].map(rank)
-  == ["Bottle Washer", "Apprentice", "Journeyman", "Adept", "Master Alchemist"]
+expect [0, 1, 2, 3, 4, 5].map(rank)
+  == ["Bottle Washer", "Apprentice", "Journeyman", "Adept", "Master Alchemist", "Grand Alchemist"]
 
 pub fn count_right(shelf: Shelf, game: Game) -> Int {
   bottles.count(bottle => game.notes.labels[bottle] == shelf.contents[bottle])
 }
 
+// Whether some pane was sure to bring the ways down to one. `found` has every released pane's
+// dishes.
+pub fn was_foreseen(book: Book, game: Game, found: [Clue]) -> Bool {
+  // A game from before there were forecasts keeps its seals.
+  claim if game.release_order.is_empty() { not result }
+
+  for turn in 0..game.release_order.size {
+    if was_sure(book, game, found, turn) { return true }
+  }
+
+  false
+}
+
+// A pane that isn't in the order was released before all those that are.
+fn was_sure(book: Book, game: Game, found: [Clue], turn: Int) -> Bool {
+  earlier = found.filter(clue => not game.release_order[turn..].has(pane_of(clue.dish)))
+  plan_for(game, game.release_order[turn]).outlook(book, solutions(book, earlier)) == :settles
+}
+
 // `solution_count` is how many labelings the dishes left possible.
-pub fn seals_earned(shelf: Shelf, game: Game, solution_count: Int) -> List<Seal> {
+pub fn seals_earned(
+  shelf: Shelf,
+  game: Game,
+  solution_count: Int,
+  is_foreseen: Bool,
+) -> List<Seal> {
   claim result.is_empty()
     == (any bottle in bottles { game.notes.labels[bottle] != shelf.contents[bottle] })
 
@@ -35,6 +64,7 @@ pub fn seals_earned(shelf: Shelf, game: Game, solution_count: Int) -> List<Seal>
   claim result.has(:proof) == (is_right and solution_count == 1)
   claim result.has(:wit) == (is_right and not game.was_helped)
   claim result.has(:thrift) == (result.has(:proof) and any pane: Pane { not game.is_spent(pane) })
+  claim result.has(:foresight) == (result.has(:thrift) and is_foreseen)
 
   // The rank goes by the number of seals, so none may count twice.
   claim result.all_distinct(seal => seal)
@@ -43,6 +73,10 @@ pub fn seals_earned(shelf: Shelf, game: Game, solution_count: Int) -> List<Seal>
   var earned: List<Seal> = [:truth]
   if solution_count == 1 { earned.push(:proof) }
   if not game.was_helped { earned.push(:wit) }
-  if solution_count == 1 and game.clean_panes() > 0 { earned.push(:thrift) }
+  if solution_count == 1 and game.clean_panes() > 0 {
+    earned.push(:thrift)
+    if is_foreseen { earned.push(:foresight) }
+  }
+
   earned
 }

@@ -3,7 +3,7 @@ import icons { Icon }
 import widgets/dialog
 import ../diary
 import ../rules/night { Shelf, bottle_count }
-import ../rules/verdict { Seal, count_right, rank, seals_earned }
+import ../rules/verdict { Seal, count_right, rank, seals_earned, was_foreseen }
 import ../session
 import ./notice { Notice }
 
@@ -80,7 +80,8 @@ pub view HandIn() {
 }
 
 pub view Verdict(shelf: Shelf) {
-  live seals = seals_earned(shelf, session.current, session.solutions.size)
+  live is_foreseen = was_foreseen(session.tonight.book, session.current, session.found)
+  live seals = seals_earned(shelf, session.current, session.solutions.size, @is_foreseen)
   live right = count_right(shelf, session.current)
 
   <div class="speech">
@@ -103,6 +104,7 @@ view SealView(seal: Seal, is_earned: Bool) {
     :proof => icons.scale
     :wit => icons.feather
     :thrift => icons.sparkles
+    :foresight => icons.telescope
   }
 
   <li class.earned={is_earned}>
