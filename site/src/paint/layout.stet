@@ -9,8 +9,11 @@ pub const frost_top = 62.0
 pub const frost_bottom = 335.0
 pub const sill_top = 376.0
 
-const groove_spacing = 32.0
-const first_groove_x = 28.0
+pub const groove_spacing = 29.0
+const first_groove_x = 27.0
+
+// This much more is left between the grooves of one dish and those of the next.
+const channel_gap = 13.0
 
 // A side groove starts to bend this far above its junction.
 const bend_height = 76.0
@@ -28,7 +31,7 @@ pub fn course_of(dish: Dish) -> Course {
   grooves_before = channels[dish - place..dish].sum(channel => channel.width)
   Course {
     channel: channels[dish],
-    left: first_groove_x + F64(grooves_before) * groove_spacing,
+    left: first_groove_x + F64(grooves_before) * groove_spacing + F64(place) * channel_gap,
     dish_x: (F64(place) + 0.5) * pane_width / F64(channels_per_pane),
   }
 }

@@ -2,12 +2,36 @@
 .glazing { position: relative; background: #3a2411; }
 .pane { container-type: inline-size; }
 
+.tray {
+  position: absolute;
+  height: 9.5cqw;
+  translate: 0 -50%;
+  border-radius: 5cqw;
+  background: #6b5220;
+  box-shadow: 0 0 0 0.6cqw #d9b565;
+}
+
+.tray span {
+  position: absolute;
+  bottom: 100%;
+  left: 50%;
+  width: 11cqw;
+  translate: -50%;
+  border-radius: 2px 2px 0 0;
+  background: linear-gradient(#f0d28c, #d9b565);
+  color: var(--ink);
+  font-size: 4.3cqw;
+  font-weight: 700;
+  line-height: 4.8cqw;
+  text-align: center;
+}
+
 .inlet {
   position: absolute;
   display: grid;
   place-content: center;
-  width: 9.5cqw;
-  height: 9.5cqw;
+  width: 8.7cqw;
+  height: 8.7cqw;
   min-height: 0;
   padding: 0;
   translate: -50% -50%;

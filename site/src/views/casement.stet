@@ -1,6 +1,6 @@
 // The window, with its three panes.
 import ../paint/glass { Glass }
-import ../paint/layout { course_of, dot_y, pane_height, pane_width }
+import ../paint/layout { course_of, dot_y, groove_spacing, pane_height, pane_width }
 import ../rules/forecast { plan_for }
 import ../rules/panes { Dish, Pane, numeral, pane_of }
 import ../session
@@ -35,10 +35,20 @@ view PaneView(pane: Pane) {
   </section>
 }
 
-// The places at the top of a channel where bottles are dotted.
+// The places at the top of a channel where bottles are dotted, in a tray that names its dish.
 view Inlets(dish: Dish) {
   live course = course_of(dish)
 
+  <div
+    class="tray"
+    id="tray-{dish}"
+    aria-hidden="true"
+    style.left="{100.0 * (@course.left - groove_spacing / 2.0) / pane_width}%"
+    style.top="{100.0 * dot_y / pane_height}%"
+    style.width="{100.0 * F64(@course.channel.width) * groove_spacing / pane_width}%"
+  >
+    <span>{numeral(dish)}</span>
+  </div>
   for groove in 0..@course.channel.width {
     dot = session.current.dots[dish][groove]
     content = if dot is some(bottle) { "bottle {bottle + 1}" } else { "empty" }

@@ -1,4 +1,5 @@
 import test_tabs { css, wait }
+import ../rules/panes { channels }
 import ../steps {
   dot, dot_west_pane, finish_night, inlet, label, open_game, outlooks, release, true_labels,
 }
@@ -77,4 +78,20 @@ test "no outlook shows at dawn" {
   expect outlooks(tab) == ["", "Would tell you nothing.", ""]
   finish_night(tab, true_labels)
   expect outlooks(tab) == ["", "", ""]
+}
+
+test "the rings of each dish share a tray that names it, and stand apart from the next dish's" {
+  tab = open_game()
+  tab.resize(each(1280, 360), 800)
+  expect tab.texts(css(".tray")) == ["I", "II", "III", "IV", "V", "VI", "VII", "VIII", "IX"]
+  var last_edge = 0.0
+  for dish, channel in channels {
+    tray = tab.bounding_box(css("#tray-{dish}"))
+    expect tray.x > last_edge + 8.0
+    last_edge = tray.x + tray.width
+    for groove in 0..channel.width {
+      ring = tab.bounding_box(inlet(dish, groove))
+      expect tray.x <= ring.x and ring.x + ring.width <= last_edge
+    }
+  }
 }
