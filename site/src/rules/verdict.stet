@@ -3,8 +3,10 @@ import ./book { Book }
 import ./clues { Clue, solutions }
 import ./forecast { plan_for }
 import ./game { Game }
-import ./night { Shelf, bottle_count, bottles }
+import ./night { Bottle, Shelf, bottle_count, bottles }
+import ./notes { Notes }
 import ./panes { Pane, pane_of }
+import ./substance { Essence }
 
 pub table Seal | title: Str  | meaning: Str {
   truth        | "Truth"     | "Every label right"
@@ -28,6 +30,24 @@ expect [0, 1, 2, 3, 4, 5].map(rank)
 
 pub fn count_right(shelf: Shelf, game: Game) -> Int {
   bottles.count(bottle => game.notes.labels[bottle] == shelf.contents[bottle])
+}
+
+// What dawn says of a square in the notes. A missed one is true, but wasn't labeled.
+pub type Judgment = right | wrong | missed
+
+pub fn judge(shelf: Shelf, notes: Notes, bottle: Bottle, essence: Essence) -> Judgment? {
+  spec is_labeled = notes.mark(bottle, essence) == :labeled
+  spec is_true = shelf.contents[bottle] == essence
+  claim (result == Judgment.right) == (is_labeled and is_true)
+  claim (result == Judgment.wrong) == (is_labeled and not is_true)
+  claim (result == Judgment.missed) == (is_true and not is_labeled)
+
+  match (notes.labels[bottle] == essence, shelf.contents[bottle] == essence) {
+    (true, true) => :right
+    (true, false) => :wrong
+    (false, true) => :missed
+    (false, false) => none
+  }
 }
 
 // Whether some pane was sure to bring the ways down to one. `found` has every released pane's

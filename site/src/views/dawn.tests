@@ -98,7 +98,7 @@ test "wrong labels are corrected, earn nothing, and can't be changed afterward" 
   expect tab.is_visible("6 of 8 right: Bottle Washer")
   expect tab.texts(css(".corrected")) == ["Hush Ash", "Ash Hush"]
   expect tab.count(css(".earned")) == 0
-  expect tab.is_disabled("Bottle 1 as Ash: blank") and tab.is_disabled(inlet(8, 0))
+  expect tab.is_disabled("Bottle 1 as Ash: blank, but true") and tab.is_disabled(inlet(8, 0))
 }
 
 test "going back while the question is open hands in neither night" {

@@ -30,6 +30,10 @@ header button { color: var(--ink); }
 .square:enabled:hover { border-color: #6e2320; box-shadow: 0 0 0 1px #6e2320; }
 .ruled-out { border-color: #33230f1c; background: #33230f14; color: #8b2f26; }
 .labeled { background: #27604a; color: white; }
+.wrong { background: #9c2a22; }
+.missed { border: 2px solid #27604a; background: #c9e8c4; color: #173d2e; }
+.wrong, .missed { justify-items: center; gap: 0; }
+.square small { color: inherit; font-size: 0.72rem; font-weight: 700; line-height: 1; }
 
 @media (width < 26rem) {
   header { justify-content: space-between; }

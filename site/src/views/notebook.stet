@@ -4,6 +4,7 @@ import ../diary
 import ../rules/night { Bottle, bottles }
 import ../rules/notes { Mark }
 import ../rules/substance { Essence, essences }
+import ../rules/verdict { Judgment, judge }
 import ../session
 import ./book_page { spotlight }
 
@@ -44,20 +45,39 @@ pub view Notebook() {
   </section>
 }
 
+table remark_for(judgment: Judgment?) -> Str {
+  none          => ""
+  some(:right)  => ", right"
+  some(:wrong)  => ", wrong"
+  some(:missed) => ", but true"
+}
+
 view Square(bottle: Bottle, essence: Essence) {
   live mark = session.current.notes.mark(bottle, essence)
+  live judgment: Judgment? = if session.revealed is some(shelf) {
+    judge(shelf, session.current.notes, bottle, essence)
+  } else {
+    none
+  }
 
   <button
     class="plain square {@mark.name}"
     class.ruled-out={not session.current.notes.allows(bottle, essence)}
-    aria-label="Bottle {bottle + 1} as {essence.title}: {@mark.name}"
+    class.wrong={@judgment == Judgment.wrong}
+    class.missed={@judgment == Judgment.missed}
+    aria-label="Bottle {bottle + 1} as {essence.title}: {@mark.name}{remark_for(@judgment)}"
     disabled={session.current.is_over}
     on.click={session.play(:mark(bottle, essence, if @mark == @pencil { :blank } else { @pencil }))}
     on.pointerenter={spotlight(essence)}
     on.focus={spotlight(essence)}
     on.blur={spotlight(none)}
   >
-    if @mark == :labeled { <Icon name={icons.check}/> }
-    if @mark == :crossed { <Icon name={icons.x}/> }
+    match (@judgment, @mark) {
+      (some(:wrong), _) => { <Icon name={icons.ban}/> <small>"wrong"</small> }
+      (some(:missed), _) => { <Icon name={icons.star}/> <small>"true"</small> }
+      (_, :labeled) => <Icon name={icons.check}/>
+      (_, :crossed) => <Icon name={icons.x}/>
+      (_, :blank) => {}
+    }
   </button>
 }

@@ -1,6 +1,8 @@
 import random { Rng }
 import test_tabs { BrowserTab, css }
-import ../steps { dot, inlet, label, label_all, marks, open_game, release, tag, tags, true_labels }
+import ../steps {
+  dot, finish_night, inlet, label, label_all, marks, open_game, release, tag, tags, true_labels,
+}
 
 with test_tabs
 
@@ -264,4 +266,31 @@ test "Undo works when storage is full" {
   label(tab, 2, "Brine")
   tab.press("ctrl+z")
   expect marks(tab) == ["1 as Ash: labeled"] and tab.is_enabled("Undo")
+}
+
+test "at dawn the notes tell right labels from wrong ones, and mark the true squares" {
+  set_time_limit(2m)
+  tab = open_game()
+  tab.click("Cross out")
+  tab.click("Bottle 2 as Fable: blank")
+  tab.click("Bottle 3 as Ash: blank")
+  swapped = ["Fable", "Ash", "Gloam", "Echo", "Dusk", "Brine", "Cinder", "Hush"]
+  label_all(tab, swapped)
+  for i, name in swapped { expect tab.is_visible("Bottle {i + 1} as {name}: labeled") }
+  expect tab.count(css(".wrong, .missed, .square small")) == 0
+
+  finish_night(tab, [])
+  for name in [
+    "1 as Fable: labeled, wrong", "2 as Ash: labeled, wrong", "1 as Ash: blank, but true",
+    "2 as Fable: crossed, but true", "3 as Ash: crossed",
+  ] {
+    expect tab.is_visible("Bottle {name}")
+  }
+
+  for i in 2..8 {
+    expect tab.is_visible("Bottle {i + 1} as {swapped[i]}: labeled, right")
+  }
+
+  expect tab.texts(css(".square small")) == ["true", "wrong", "wrong", "true"]
+  expect tab.count(css(".labeled:not(.wrong) svg")) == 6 and tab.count(css(".missed")) == 2
 }
