@@ -27,7 +27,7 @@ body {
 .workshop {
   max-width: 80rem;
   margin-inline: auto;
-  padding: 0.6rem 1.25rem;
+  padding: 0.6rem 1.25rem 0;
   background: none;
 }
 
@@ -108,6 +108,7 @@ dialog.foretold h2 { color: #27407e; }
 
 @media (width < 66rem) {
   main { grid-template-columns: 100%; gap: 1rem; }
+  .workshop { padding-bottom: 0.6rem; }
   .desk { grid-template-columns: repeat(auto-fit, minmax(min(27rem, 100%), 1fr)); }
 }
 
@@ -120,4 +121,7 @@ dialog.foretold h2 { color: #27407e; }
   .spread { grid-template-columns: 100%; gap: 0.8rem; }
   .spread > figure { width: min(10rem, 18dvh); justify-self: center; }
   .readings { max-height: 11rem; }
+
+  /* A long dialog scrolls under its buttons. */
+  dialog.paper footer { position: sticky; bottom: -1rem; z-index: 5; margin: 0.5rem -1.25rem -1rem; padding: 0.5rem 1.25rem; border-top: 1px solid #33230f40; background: inherit; }
 }

@@ -1,5 +1,5 @@
 import test_tabs { BrowserTab, css, open_tab, wait }
-import ./steps { dot, dot_west_pane, inlet, label_all, open_game, release }
+import ./steps { dot, dot_west_pane, finish_night, inlet, label_all, open_game, release }
 
 with test_tabs
 
@@ -38,11 +38,68 @@ test "a small laptop shows everything without scrolling" {
   expect not tab.overflows_horizontally(css(".caption, .book dd"))
 }
 
+fn expect_to_fit(tab: BrowserTab, height: F64) {
+  page = tab.bounding_box(css(".workshop"))
+  expect page.y + page.height <= height and not tab.overflows_horizontally(css("html"))
+}
+
+// The dialog's last button shows without any scrolling.
+fn expect_dialog_to_fit(tab: BrowserTab, opener: Str, closer: Str, height: F64) {
+  tab.click(opener)
+  (frame, button) = (tab.bounding_box(css("dialog")), tab.bounding_box(closer))
+  expect 0.0 <= frame.y and button.y + button.height <= frame.y + frame.height <= height
+  tab.click(closer)
+}
+
+test "forecasts, the instructions and five seals fit a laptop without scrolling" {
+  set_time_limit(2m)
+  (width, height) = each((1280, 800), (1366, 660))
+  tab = open_game()
+  tab.resize(width, height)
+  dot_west_pane(tab)
+  dot(tab, 5, [6, 7])
+  dot(tab, 6, [1, 2, 3, 4])
+  expect_to_fit(tab, F64(height))
+  expect_dialog_to_fit(tab, "How to play", "To the window", F64(height))
+  expect_dialog_to_fit(tab, "Forecast for dish III", "Close", F64(height))
+  release(tab, "west")
+  expect_to_fit(tab, F64(height))
+  release(tab, "middle")
+  finish_night(tab, ["Fable", "Ash", "Gloam", "Echo", "Dusk", "Brine", "Cinder", "Hush"])
+  expect_to_fit(tab, F64(height))
+  expect not tab.overflows_horizontally(css(".seals li"))
+}
+
+test "a phone can tap a dish for its forecast, which needs no sideways scrolling" {
+  set_time_limit(2m)
+  tab = open_game()
+  tab.resize(360, 740)
+  dot(tab, 6, [1, 2, 3, 4])
+  expect not tab.overflows_horizontally(css("html, .outlook"))
+  tab.tap(css(".unknown"))
+  tab.tap(css(".looks span", text: "fizzing yellow Quartz"))
+  expect tab.has_text(css(".summary"), "If it landed as fizzing yellow Quartz")
+  expect not tab.overflows_horizontally(css("dialog, .looks, .readings, .readings td"))
+  tab.tap("Close")
+  expect_dialog_to_fit(tab, "Forecast for dish VII", "Close", 740.0)
+}
+
+test "a warning fits a window of 1280 by 800 beside a forecast" {
+  tab = open_game()
+  tab.resize(1280, 800)
+  tab.store(:local, "diary", "damaged")
+  tab.reload()
+  dot(tab, 0, [1, 5])
+  expect tab.is_visible("Dismiss")
+  expect_to_fit(tab, 800.0)
+}
+
 test "clicking at random in the middle of a game breaks nothing" {
   set_time_limit(2m)
   tab = open_game()
   dot_west_pane(tab)
   release(tab, "west")
+  dot(tab, 5, [6, 7])
   tab.run_random_steps(40)
 }
 

@@ -73,6 +73,29 @@ test "the readings and hints don't depend on what's in the bottles" {
   })
 }
 
+test "the outlooks and forecasts don't depend on what's in the bottles" {
+  set_time_limit(2m)
+  expect_same_with_either_shelf(tab => {
+    var seen = List<Text>()
+    dot(tab, 3, [1, 2, 6])
+    start_west_pane(tab)
+
+    // The first look is while the drops run, and the second is once they've landed.
+    for _ in 0..2 {
+      seen.push(look_at(tab))
+      for target in ["Forecast for dish IV", css(".looks label:last-child"), "Close"] {
+        tab.click(target)
+        seen.push(look_at(tab))
+      }
+
+      wait(6s)
+    }
+
+    finish_night(tab, true_labels)
+    seen
+  })
+}
+
 test "the cat's comments and questions don't depend on whether the labels are right" {
   set_time_limit(2m)
   expect_same_with_either_shelf(tab => {

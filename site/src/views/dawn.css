@@ -2,14 +2,14 @@ h2 { flex: 1 1 15rem; margin: 0; outline: none; color: var(--brass); font-size: 
 
 .seals {
   display: grid;
-  grid-template-columns: repeat(auto-fit, minmax(8.5rem, 1fr));
+  grid-template-columns: repeat(auto-fit, minmax(7.4rem, 1fr));
   gap: 0.5rem;
   margin: 0;
   padding: 0;
   list-style: none;
 }
 
-li { display: flex; align-items: center; gap: 0.5rem; margin: 0; color: #9d8f7c; line-height: 1.1; }
+li { display: flex; align-items: center; gap: 0.35rem; margin: 0; color: #9d8f7c; line-height: 1.1; }
 small { display: block; color: inherit; font-size: 0.8rem; }
 .wax { display: grid; flex: none; place-content: center; width: 2.6rem; height: 2.6rem; border: 1px dashed; border-radius: 50%; }
 .earned { color: var(--parchment); }

@@ -2,7 +2,7 @@
 .caveat { margin: -0.5rem 0 0.8rem; font-style: italic; }
 #looks-heading { margin: 0 0 0.3rem; font-size: 0.9rem; }
 
-.looks { max-height: 25.4rem; overflow-y: auto; border: 1px solid #33230f40; border-radius: 4px; background: #f8fbff; }
+.looks { max-height: 24.5rem; overflow-y: auto; border: 1px solid #33230f40; border-radius: 4px; background: #f8fbff; }
 
 label {
   display: flex;

@@ -18,6 +18,10 @@ pub view Instructions(on.close) {
           "Pick up a bottle, or press its number, and click the rings at the top of a pane. Use a bottle as often as you like."
         </p>
         <p>
+          <b>"Forecast. "</b>
+          "The line under a dotted pane says how many ways to label the shelf it could leave. Click a dotted dish to see each look that it could have, and how many ways would give it. Looking is free."
+        </p>
+        <p>
           <b>"Release. "</b>
           "Each pane runs once. Where two grooves join, their drops react as the book says:"
         </p>
@@ -30,7 +34,9 @@ pub view Instructions(on.close) {
         </p>
         <p>
           <b>"Label. "</b>
-          "Name all eight, and hand them in. A Master Alchemist is certain of them with a pane to spare, and takes no hints."
+          "Name all eight, and hand them in. A Master Alchemist is certain of them with a pane to spare, and takes no hints. A Grand Alchemist also earns "
+          <i>"Foresight"</i>
+          ", by finishing with a pane that’s sure to settle it, given the one released before."
         </p>
         <p>
           <b>"Undo. "</b>
