@@ -31,8 +31,10 @@ pub type Game {
   // This leaves out any pane that was released before there were forecasts.
   pub readonly release_order: List<Pane> = [],
 }
+  // The order has only panes that were released, and each of them once.
   claim every pane in @release_order { @spent[Int(pane)] }
-  claim @release_order.all_distinct(pane => pane)
+  // allow(slow-guard): There are three panes, so the test ends by the fourth.
+  claim every turn, pane in @release_order { not @release_order[..turn].has(pane) }
 
 pub Game is Json
 

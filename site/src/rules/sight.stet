@@ -1,8 +1,9 @@
 // All that the page is told about what's in the bottles. The shelf, `pour` and `observe` can't be
 // reached from outside this folder, and package.stet lets only the session call these functions.
 import ./channel { Groove, Row, Stage, stage_count }
-import ./clues { Clue, observe, pour }
+import ./clues { Clue, observe, pour, solutions }
 import ./flow { Flow, Glimpse }
+import ./forecast { chances_of, plan_for }
 import ./game { Dots, Game }
 import ./night { Night, Shelf }
 import ./panes { Dish, Pane, pane_of }
@@ -70,6 +71,28 @@ pub proof fn only_the_dishes_tell(a: Night, b: Night, game: Game, landed: [Pane]
       frost_hides_all_but_the_dish(a, b, dish, game.dots[dish], flow)
     }
   }
+}
+
+// Nor can their forecasts, which don't even depend on dishes whose drops are still running.
+pub proof fn forecasts_give_nothing_away(a: Night, b: Night, game: Game, landed: [Pane]) {
+  require identical(a.book, b.book)
+  require every dish: Dish {
+    not landed.has(pane_of(dish))
+      or observe(a, dish, game.dots[dish]) == observe(b, dish, game.dots[dish])
+  }
+
+  spec first = solutions(a.book, clues_found(a, game, landed))
+  spec second = solutions(b.book, clues_found(b, game, landed))
+  claim every pane: Pane {
+    plan_for(game, pane).outlook(a.book, first) == plan_for(game, pane).outlook(b.book, second)
+  }
+
+  claim every dish: Dish {
+    chances_of(a.book, dish, game.dots[dish], first)
+      == chances_of(b.book, dish, game.dots[dish], second)
+  }
+
+  prove identical(clues_found(a, game, landed), clues_found(b, game, landed))
 }
 
 proof fn frost_hides_all_but_the_dish(a: Night, b: Night, dish: Dish, dots: Dots, flow: Flow) {

@@ -55,6 +55,10 @@ pub fn judge(shelf: Shelf, notes: Notes, bottle: Bottle, essence: Essence) -> Ju
 pub fn was_foreseen(book: Book, game: Game, found: [Clue]) -> Bool {
   // A game from before there were forecasts keeps its seals.
   claim if game.release_order.is_empty() { not result }
+  claim result == any turn, pane in game.release_order {
+    earlier = found.filter(clue => is_earlier(game, pane_of(clue.dish), turn))
+    plan_for(game, pane).outlook(book, solutions(book, earlier)) == :settles
+  }
 
   for turn in 0..game.release_order.size {
     if was_sure(book, game, found, turn) { return true }
@@ -63,9 +67,16 @@ pub fn was_foreseen(book: Book, game: Game, found: [Clue]) -> Bool {
   false
 }
 
-// A pane that isn't in the order was released before all those that are.
+// Whether a released pane came before this turn. One that isn't in the order came before them all.
+fn is_earlier(game: Game, pane: Pane, turn: Int) -> Bool {
+  require 0 <= turn < game.release_order.size
+  claim result == (not game.release_order.has(pane) or game.release_order[..turn].has(pane))
+
+  not game.release_order[turn..].has(pane)
+}
+
 fn was_sure(book: Book, game: Game, found: [Clue], turn: Int) -> Bool {
-  earlier = found.filter(clue => not game.release_order[turn..].has(pane_of(clue.dish)))
+  earlier = found.filter(clue => is_earlier(game, pane_of(clue.dish), turn))
   plan_for(game, game.release_order[turn]).outlook(book, solutions(book, earlier)) == :settles
 }
 
