@@ -304,6 +304,5 @@ pub proof fn a_pane_keeps_to_its_outlook(
     a_way_gives_the_dish(night, later, plan.pane.dishes()[2], plan.dots[2], labels)
   }
 
-  prove group.size == plan.group_size(night.book, before, truth)
   pigeonhole(after, labels => labels, group)
 }
