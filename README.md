@@ -2,11 +2,12 @@
 
 A puzzle in a web page. You have eight unlabeled bottles, a book of reactions and three windowpanes, and the master is back at dawn.
 
-1. **Dot.** Pick up a bottle, by a click or the keys 1 to 8, and click the rings along the top of a pane. You can also drag it there.
-2. **Release.** Grooves lead the drops together in stages. Each meeting may fizz, change color, or make a compound that reacts farther down. Frost hides all that, and a pane runs only once.
-3. **Examine.** Click a dish on the sill for its *readings*, which are the ways that the book could explain it. You can watch each one run on a clear pane, and pencil it in.
-4. **Label** all eight, and hand them in. The frost melts, your panes run again in full color, and you earn up to four seals. The cat gives hints, at the price of one.
-5. **Undo** takes back a change to your notes, and so does Ctrl+Z or Cmd+Z.
+1. **Dot.** Pick up a bottle, by a click or the keys 1 to 8, and click the rings along the top of a pane. You can also drag it there. The rings that lead to one dish share a tray, which has its numeral.
+2. **Forecast.** The line under a dotted pane is its *outlook*, which says how many ways to label the shelf it could leave. Click a dotted dish for its *forecast*: each look that it could have, how many ways would give it, and what it would mean. Looking is free.
+3. **Release.** Grooves lead the drops together in stages. Each meeting may fizz, change color, or make a compound that reacts farther down. Frost hides all that, and a pane runs only once.
+4. **Examine.** Click a dish on the sill for its *readings*, which are the ways that the book could explain it. You can watch each one run on a clear pane, and pencil it in.
+5. **Label** all eight, and hand them in. The frost melts, your panes run again in full color, and you earn up to five seals. The fifth, *Foresight*, is for finishing with a pane that was sure to settle it, and one to spare. The cat gives hints, at the price of one.
+6. **Undo** takes back a change to your notes, and so does Ctrl+Z or Cmd+Z.
 
 Each night has its own book and bottles. Its number is in the address, as in `/?night=12`, so a link gives a friend the same puzzle. The last is 9223372036854775806, which links to no next one. Your games are kept in the browser.
 
@@ -67,6 +68,15 @@ The proofs are about the functions in site/src/rules, for calls that return. The
 - A hint lists just the essences that its bottle has in the ways that are left, so it never rules out the truth. It crosses out just the others, and labels the bottle if one is left.
 - The cat gives no hint only if every square that the notes leave open is still possible. It then reports a clash if none of the ways that are left agrees with the notes, and otherwise has nothing to add.
 
+**Outlooks and forecasts**
+
+- An outlook is the first of its four lines that applies, and "at worst" gives the size of the largest group. The shortcuts that make it quick change no answer.
+- A forecast has each look that some way would give, once, with just the number of ways that give it, and no other look.
+- A dotted dish's counts add up to the ways left, and the dish that really lands has one of its looks.
+- Once a pane's dishes are among the clues, no more ways are left than its outlook allowed.
+- Two shelves with the same book, whose landed dishes are the same, get the same outlooks and forecasts, whatever is still running.
+- The essences that sum up a bottle are just those that it has in the list.
+
 **Moves and seals**
 
 - No move changes a released pane or a game that's been handed in, and only handing in eight labels ends a game.
@@ -77,28 +87,35 @@ The proofs are about the functions in site/src/rules, for calls that return. The
 - Straight after a step is recorded, undoing it gives the notes from just before it. An action that changes nothing adds no step, and being told of notes that the steps didn't lead to forgets them all. Going back several steps is only tested.
 - A hint that's been taken stays counted, and no other move counts as one.
 - Truth is earned just if every label is right, and the other seals only with it: Proof just if one way was left, Wit just if no hint was taken, and Thrift just if Proof was earned with a clean pane. None is counted twice.
+- A release takes the next place in the order of release, and no other move changes that order.
+- Foresight is earned just if Thrift is, and some pane in that order was sure to settle it, going by the dishes of the panes before it. Those include any that were released before there were forecasts, and a game that has only those never earns it. That the page passes the one answer on to the other is only tested.
+- At dawn a square is judged right just if it's labeled and true, wrong just if it's labeled and isn't, and missed just if it's true and isn't labeled.
 
 ## What's checked as it runs
 
-Indexes and ranges are guarded wherever the compiler can't rule out a mistake. So is that a clue has a dot, that a rehearsed reading names all of its dish's bottles, and that the book has a recipe for the example. A saved game is checked as it's read, for its shape and for a label that's on two bottles, but not for whether it was honestly played.
+Indexes and ranges are guarded wherever the compiler can't rule out a mistake. So is that a clue has a dot, that a rehearsed reading or a forecast way names all of its dish's bottles, that an outlook has a way to go by, and that the book has a recipe for the example. A saved game is checked as it's read, for its shape, for a label that's on two bottles, and for an order of release that repeats a pane or has a clean one, but not for whether it was honestly played.
 
 ## What's only tested
 
 - That a book is always found, and that grooves don't cross.
-- That the whole page, with its readings, hints and questions, is the same for two shelves that give the same dishes. Four scenes are played with one such pair. The canvas is compared at a few points, and the chimes by their pitch and their moment.
+- That the whole page, with its readings, forecasts, hints and questions, is the same for two shelves that give the same dishes. Five scenes are played with one such pair. The canvas is compared at a few points, and the chimes by their pitch and their moment.
 - That nights stay as they are. The books and bottles of the first 1,000 are pinned, with 161 far ones, 900 dishes and a saved game.
 - That three panes are enough. A simple planner is certain of every label on each of the first 40 nights.
 - That dotting and wiping change just the grooves that they should.
+- Which panes have an outlook and which dishes a forecast, that they keep up with dots, landings and other tabs, that a forecast closes, and that looking saves nothing.
+- That games from before there were forecasts open as they were, with their seals and rank.
 - Which bottle a hint is about, whether it's called a mistake, and that the page counts each hint that it tells.
 - That each action is one step for Undo, when the steps are forgotten, and its keys. Drawn actions in two tabs are compared with a list of all that the notes have been.
 - That the question closes, and nothing is handed in, whichever way another tab changes the game.
 - That a damaged save is announced, and that each link opens the night that it names.
 - That the cat's answer goes once the dishes or the notes change.
 - That the arrow keys change nothing in a game, and a number picks up its bottle, whichever of the page's controls has the focus. An open dialog or menu keeps the numbers to itself.
-- The order of the readings, the count of right labels, and the rank.
-- All that the page prints, paints and does: the book, the dishes, the frost, the sparks, the three speeds, reduced motion, turning the sound off, hints, the verdict, reloading, several tabs, damaged storage and small screens.
+- The order of the readings, of the looks and of the essences that sum up a bottle, the count of right labels, and the rank.
+- All that the page prints, paints and does: the book, the dishes, the frost, the trays, the sparks, the three speeds, reduced motion, turning the sound off, hints, the verdict, the notes at dawn, reloading, several tabs, damaged storage and small screens.
 
-Tests also compare the search with trying every labeling, and the check for twins with really trading two names.
+Tests also compare the search with trying every labeling, outlooks and forecasts with running every way's cascades, and the check for twins with really trading two names.
+
+How quick dotting is was measured by hand, and no test checks it. With all 27 rings dotted and nothing released, a dot takes about 20 ms in Chromium on a desktop processor, and opening the largest forecast about 130 ms.
 
 The tests hear which notes are struck, but not what the browser makes of them.
 
@@ -113,13 +130,14 @@ It's in site/src, with each file's tests beside it.
 | views/ | The markup, and its styles. |
 | session, diary | The state of the night that's being played, what's saved, and the steps for Undo. |
 
-A saved game holds only dots and notes, and its book and bottles come from the night's number. So a change to how those are invented changes every saved game and shared link. The tests in rules/night.tests are there to catch that.
+A saved game holds only dots, notes and the order that its panes were released in, and its book and bottles come from the night's number. So a change to how those are invented changes every saved game and shared link. The tests in rules/night.tests are there to catch that. A page from before there were forecasts drops the order from every night when it saves, so those panes no longer earn Foresight.
 
 The port `Meddler`, in session.stet, lets a test shuffle the bottles and keep the book. The real page never does. The port `Speaker`, in chimes.stet, lets a test listen.
 
 The page uses Stet's look, icons, dialogs, menus, shortcuts, undo history and data table. It leaves these parts:
 
 - The notes aren't a data table, since they're a fixed board of 64 toggles with nothing to sort or type. Nor is the book, which is a list of pairs under headings.
+- A forecast's looks are radio buttons and not a data table. They're one choice in a fixed order, which the arrow keys go through and one Tab leaves.
 - Dragging a bottle doesn't use extra/sortable, since the bottle stays on its shelf and nothing is reordered.
 - On a phone the panes are swiped and aren't tabs, since they're one picture.
 - The cat's words aren't toasts or tooltips, since they have to stay while you think.
