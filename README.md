@@ -88,12 +88,12 @@ The proofs are about the functions in site/src/rules, for calls that return. The
 - A hint that's been taken stays counted, and no other move counts as one.
 - Truth is earned just if every label is right, and the other seals only with it: Proof just if one way was left, Wit just if no hint was taken, and Thrift just if Proof was earned with a clean pane. None is counted twice.
 - A release takes the next place in the order of release, and no other move changes that order.
-- Foresight is earned just if Thrift is, and some pane in that order was sure to settle it, going by the dishes of the panes before it. Those include any that were released before there were forecasts, and a game that has only those never earns it. That the page passes the one answer on to the other is only tested.
+- Foresight is earned just if Thrift is, and some pane in that order was sure to settle it, going by the dishes of the panes before it. Those include any that were released before there were forecasts, and a game that has only those never earns it. Whether a pane was sure and which seals are earned are proved apart, and putting them together is only tested.
 - At dawn a square is judged right just if it's labeled and true, wrong just if it's labeled and isn't, and missed just if it's true and isn't labeled.
 
 ## What's checked as it runs
 
-Indexes and ranges are guarded wherever the compiler can't rule out a mistake. So is that a clue has a dot, that a rehearsed reading or a forecast way names all of its dish's bottles, that an outlook has a way to go by, and that the book has a recipe for the example. A saved game is checked as it's read, for its shape, for a label that's on two bottles, and for an order of release that repeats a pane or has a clean one, but not for whether it was honestly played.
+Indexes and ranges are guarded wherever the compiler can't rule out a mistake. So is that a clue has a dot, that a rehearsed reading, or a way that's counted in a forecast, names all of its dish's bottles, that an outlook has a way to go by, and that the book has a recipe for the example. A saved game is checked as it's read, for its shape, for a label that's on two bottles, and for an order of release that repeats a pane or has a clean one, but not for whether it was honestly played.
 
 ## What's only tested
 
