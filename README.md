@@ -7,7 +7,7 @@ A puzzle in a web page. You have eight unlabeled bottles, a book of reactions an
 3. **Release.** Grooves lead the drops together in stages. Each meeting may fizz, change color, or make a compound that reacts farther down. Frost hides all that, and a pane runs only once.
 4. **Examine.** Click a dish on the sill for its *readings*, which are the ways that the book could explain it. You can watch each one run on a clear pane, and pencil it in.
 5. **Label** all eight, and hand them in. The frost melts, your panes run again in full color, and you earn up to five seals. The fifth, *Foresight*, is for finishing with a pane that was sure to settle it, and one to spare. The cat gives hints, at the price of one.
-6. **Undo** takes back a change to your notes, and so does Ctrl+Z or Cmd+Z.
+6. **Undo** takes back a change to your dots or your notes, and so does Ctrl+Z or Cmd+Z.
 
 Each night has its own book and bottles. Its number is in the address, as in `/?night=12`, so a link gives a friend the same puzzle. The last is 9223372036854775806, which links to no next one. Your games are kept in the browser.
 
@@ -31,7 +31,9 @@ It's written in Stet, whose pages are experimental, and it has only been tried i
 - **Every list of readings is summed up,** by the essences that each bottle has in it, alphabetically.
 - **Foresight is for leaving nothing to luck.** It comes only with Thrift, and is earned if the pane that brought the ways down to one was sure to, going by all the panes released before it, landed or not. Dots on an unreleased pane don't count. A pane that was released before there were forecasts never earns it, though it counts as released earlier, so a game that was finished then keeps its seals and rank. Five seals make a Grand Alchemist.
 - **At dawn the notes are marked.** A right label keeps its tick, a wrong one says "wrong", and that bottle's true square says "true", even if it was crossed out.
-- **Undo takes back the last action on the notes,** and Ctrl+Z or Cmd+Z does the same unless a dialog or menu is open. A step is a square, a tag, a peel, a whole penciled reading or one hint's marks, if it changed a mark. Undo goes back through all the steps, and there's no Redo. Dots and panes stay, a hint stays counted, and labels that were handed in can't be undone. The notes are saved but the steps aren't: they're forgotten on a reload, on leaving the night, and when another tab changes that night's notes.
+- **Undo takes back the last action on the dots or the notes,** and changes nothing that the action didn't change. Ctrl+Z or Cmd+Z does the same unless a dialog or menu is open. A step is a dot that's put on, replaced or rubbed off, a wipe, a square, a tag, a peel, a whole penciled reading or one hint's marks, if it changed a ring or a mark. Undo goes back through all the steps, newest first, and there's no Redo. The bottle that you hold stays, a hint stays counted, and labels that were handed in can't be undone. The dots and notes are saved but the steps aren't: they're forgotten on a reload, on leaving the night, and when another tab changes that night's dots or notes.
+- **A released pane keeps its dots,** whichever tab released it. Undo passes over the steps on that pane, and still takes back those on the other panes and the notes, from before the release as well as after. It's enabled only while there's one of those, so a press always takes something back.
+- **Undo stays within reach of the panes.** In a narrow window, where the notes are below them, there's a second Undo under the panes until dawn. It keeps to the bottom of the screen while they run off it.
 - **A hint crosses out just what its bottle can't hold,** so it rubs out that bottle's crosses on essences that are still possible. Being told of a clash, when no one bottle is to blame, is free.
 - **The labels that are judged are the ones that you were asked about.** If another tab changes that night's game while "Hand in these labels?" is open, the question closes, nothing is handed in, and the page says why. That stays until you dismiss it, try again or leave the night.
 - **A damaged save is announced, and isn't mended.** All nights are saved as one text. If any of it can't be read, every night starts afresh, and the page says so until you dismiss that, even after a reload. The next move, or dismissing it, moves the old text to "diary.unread" in the browser's storage. A tab that was already open keeps its nights, and has nothing to announce, unless another starts afresh before it next saves.
