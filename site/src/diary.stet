@@ -35,7 +35,7 @@ live starts_afresh = @diary.is_unreadable and @diary.found is none
 pub live night_number = parse_night(router.query("night") else "") else @resumed_night
 pub live next_night = night_after(@night_number)
 pub live current = @diary.value.games.get(@night_number) else Game()
-pub live can_undo = @steps.can_undo() and not @current.is_over
+pub live can_undo = @steps.can_undo(@current)
 pub live shows_loss = @starts_afresh or @diary.value.loss == Loss.announced
 pub live speed = @settings.value.speed
 pub live is_muted = @settings.value.is_muted
@@ -48,7 +48,7 @@ task forget_steps {
   @steps = UndoSteps()
 }
 
-fn catch_up() { @steps.catch_up(@current.notes) }
+fn catch_up() { @steps.catch_up(@current.draft()) }
 
 fn parse_night(text: Str) -> Int? { NightNumber.of(try text.to_int()) }
 
@@ -57,13 +57,13 @@ fn night_after(number: Int) -> Int? { NightNumber.of(try number.checked_add(1)) 
 // The moves are one action, so they're one step for Undo.
 pub fn play(moves: [Move]) {
   before = save(moves)
-  @steps.record(before.notes, @current.notes)
+  @steps.record(before.draft(), @current.draft())
 }
 
 pub fn undo() {
-  // A tab that was frozen may not have heard that the notes have changed.
+  // A tab that was frozen may not have heard that the game has changed.
   @diary.read_again()
-  if @can_undo and @steps.undo() is some(notes) { _ = save([:restore_notes(notes)]) }
+  if @steps.undo(@current) is some(draft) { _ = save([:restore(draft)]) }
 }
 
 // Returns false, with nothing handed in, if the saved game is no longer the one that was agreed to.

@@ -12,6 +12,9 @@ pub type Dots = [Bottle?; most_grooves]
 
 const no_dots: Dots = [none; most_grooves]
 
+// The part of a game that Undo works on.
+pub data Draft { dots: [Dots; dish_count], notes: Notes }
+
 pub type Move =
   | dot(dish: Dish, groove: Groove, bottle: Bottle?)
   | wipe(Pane)
@@ -19,7 +22,7 @@ pub type Move =
   | mark(bottle: Bottle, essence: Essence, mark: Mark)
   | peel_labels
   | take_hint(Hint)
-  | restore_notes(Notes)
+  | restore(Draft)
   | hand_in(agreed: Game)
 
 pub type Game {
@@ -54,6 +57,18 @@ pub fn Game.can_release(self, pane: Pane) -> Bool {
 }
 
 pub fn Game.can_hand_in(self) -> Bool { @notes.label_count() == bottle_count }
+
+pub fn Game.draft(self) -> Draft { Draft { dots: @dots, notes: @notes } }
+
+// As much of an earlier draft as can come back, since a pane that's been released keeps its dots.
+pub fn Game.restorable(self, earlier: Draft) -> Draft {
+  var draft = earlier
+  for dish in 0..dish_count {
+    if @is_spent(pane_of(dish)) { draft.dots[dish] = @dots[dish] }
+  }
+
+  draft
+}
 
 // A move that isn't allowed does nothing.
 pub fn Game.play(edit self, move: Move) {
@@ -100,12 +115,12 @@ pub fn Game.play(edit self, move: Move) {
     :mark(bottle, essence, mark) => is_marked(old @notes, @notes, bottle, essence, mark)
     :take_hint(hint) => hint.is_taken(old @notes, @notes)
     :peel_labels => is_peeled(old @notes, @notes)
-    :restore_notes(earlier) => @notes == earlier
+    :restore(earlier) => @notes == earlier.notes
     else => @notes == old @notes
   }
 
-  // Undo gives back notes, and never a dot, a pane, a hint or a night.
-  claim if move is :restore_notes(_) { self == Game { ..old self, notes: @notes } }
+  // Undo gives back dots and notes, and never a pane, a hint or a night.
+  claim if move is :restore(_) { self == Game { ..old self, dots: @dots, notes: @notes } }
 
   if @is_over { return }
   match move {
@@ -124,7 +139,7 @@ pub fn Game.play(edit self, move: Move) {
       hint.write_in(edit @notes)
       @was_helped = true
     }
-    :restore_notes(earlier) => @notes = earlier
+    :restore(earlier) => (@dots, @notes) = (@restorable(earlier).dots, earlier.notes)
     :hand_in(agreed) => @is_over = self == agreed and @can_hand_in()
   }
 }

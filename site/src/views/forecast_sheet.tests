@@ -58,7 +58,13 @@ test "a look's readings can be watched but not penciled in, and looking changes 
   expect tab.texts(css(".story li")) == ["Cinder and Fable turn red."]
   expect tab.texts(css("dialog footer button")) == ["Close"]
   tab.click("Close")
-  expect tab.is_disabled("Undo") and tab.stored(:local, "diary") == saved
+  expect tab.stored(:local, "diary") == saved
+
+  // The two dots are the only steps.
+  tab.click("Undo")
+  expect tab.texts(css(".dotted")) == ["1"]
+  tab.click("Undo")
+  expect tab.is_disabled("Undo")
 }
 
 test "notes narrow a look's readings or rule it out, and leave the counts alone" {

@@ -137,21 +137,26 @@ fn take_action(tab: BrowserTab, other: BrowserTab, action: Action) {
   }
 }
 
-// The model is a list of what the grid showed before each action that changed it.
+fn marks_and_dots(tab: BrowserTab) -> (List<Text>, List<Text>) {
+  (marks(tab), tab.texts(css(".inlet")))
+}
+
+// The model is a list of what the grid and the rings showed before each action that changed them.
 fn expect_undo_to_retrace(actions: [Action]) {
   (tab, other) = (open_game(), open_game())
   dot(tab, 0, [1, 2])
   tab.click("Release the west pane")
   tab.reload()
 
-  var earlier = List<List<Text>>()
+  var earlier = List<(List<Text>, List<Text>)>()
   for action in actions {
-    (before, dots) = (marks(tab), tab.texts(css(".inlet")))
+    before = marks_and_dots(tab)
     take_action(tab, other, action)
     if action is :undo {
-      expect marks(tab) == (earlier.pop() else before) and tab.texts(css(".inlet")) == dots
-    } else if marks(tab) != before {
-      if action is :tag_elsewhere(_, _) { earlier.clear() } else { earlier.push(before) }
+      expect marks_and_dots(tab) == (earlier.pop() else before)
+    } else if marks_and_dots(tab) != before {
+      is_elsewhere = action is :tag_elsewhere(_, _) | :groove_elsewhere
+      if is_elsewhere { earlier.clear() } else { earlier.push(before) }
     }
 
     expect tab.is_disabled("Undo") == earlier.is_empty()
@@ -159,13 +164,13 @@ fn expect_undo_to_retrace(actions: [Action]) {
 
   for before in reverse earlier {
     tab.click("Undo")
-    expect marks(tab) == before
+    expect marks_and_dots(tab) == before
   }
 
   expect tab.is_disabled("Undo")
 }
 
-test "whatever is done to the notes, Undo goes back through all that they were" {
+test "whatever is done to the notes and dots, Undo goes back through all that they were" {
   set_time_limit(2m)
   var rng = random.new(each(0..4))
   expect_undo_to_retrace(List.filled_by(16, _ => draw_action(edit rng)))
@@ -177,6 +182,9 @@ test "Undo goes back through one action of each kind, and skips those that chang
     :tag(3, 0),
     :tag_elsewhere(3, 1),
     :undo,
+    :groove,
+    :groove_elsewhere,
+    :undo,
     :square(1, 0, true),
     :tag(2, 2),
     :tag(2, 2),
@@ -184,7 +192,6 @@ test "Undo goes back through one action of each kind, and skips those that chang
     :hint,
     :reading,
     :reading,
-    :groove_elsewhere,
     :undo,
     :square(3, 2, false),
     :tag_elsewhere(3, 2),
