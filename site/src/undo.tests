@@ -1,0 +1,184 @@
+// Undoing dots. The tests of undoing notes are in views/notebook.tests.
+import test_tabs { BrowserTab, css, wait }
+import ./steps {
+  dot, dot_west_pane, inlet, label, marks, open_game, outlooks, release, west_dishes,
+}
+
+with test_tabs
+
+// The dots of all three panes, from left to right.
+fn dots(tab: BrowserTab) -> Text { tab.texts(css(".dotted")).join(" ") }
+
+const full_west_pane = "1 5 1 2 4 8 1 6 3"
+
+test "Undo takes back one dot at a time, with its outlook, and leaves the bottle that's held" {
+  tab = open_game()
+  tab.click("Bottle 3")
+  expect tab.is_disabled("Undo")
+  dot(tab, 0, [1, 5])
+  expect outlooks(tab) == ["At worst 14,400 ways left.", "", ""]
+  tab.click("Undo")
+  expect dots(tab) == "1" and outlooks(tab) == ["Would tell you nothing.", "", ""]
+  tab.click("Undo")
+  expect dots(tab) == "" and outlooks(tab) == ["", "", ""] and tab.count(css(".forecast")) == 0
+  expect tab.is_disabled("Undo") and tab.attribute("Bottle 5", "aria-pressed") == "true"
+}
+
+test "replacing a dot and rubbing it off are steps, but a drag that changes nothing isn't" {
+  tab = open_game()
+  dot(tab, 0, [1, 5])
+  tab.press("2")
+  tab.click(inlet(0, 1))
+  expect dots(tab) == "1 2"
+  tab.click("Undo")
+  expect dots(tab) == "1 5"
+  tab.press("5")
+  tab.click(inlet(0, 1))
+  expect dots(tab) == "1"
+  tab.click("Undo")
+  expect dots(tab) == "1 5"
+  tab.drag("Bottle 5", inlet(0, 1))
+  tab.click("Undo")
+  expect dots(tab) == "1"
+}
+
+test "a dot by the keyboard or a drag is one step" {
+  tab = open_game()
+  tab.press_in(inlet(0, 0), "enter")
+  tab.drag("Bottle 7", inlet(0, 0))
+  tab.press_in(inlet(0, 0), "space")
+  expect dots(tab) == ""
+  for left in ["7", "1", ""] {
+    tab.press("meta+z")
+    expect dots(tab) == left
+  }
+
+  expect tab.is_disabled("Undo")
+}
+
+test "one Undo brings back a wiped pane, and a reload keeps its dots but forgets the steps" {
+  set_time_limit(2m)
+  tab = open_game()
+  dot_west_pane(tab)
+  dot(tab, 5, [6, 7])
+  tab.click("Wipe the west pane")
+  expect dots(tab) == "6 7"
+  if each(true, false) { tab.click("Undo") } else { tab.press("ctrl+z") }
+  expect dots(tab) == "{full_west_pane} 6 7" and outlooks(tab)[0] == "At worst 142 ways left."
+  tab.reload()
+  expect dots(tab) == "{full_west_pane} 6 7" and tab.is_disabled("Undo")
+}
+
+test "steps on the dots and on the notes are taken back in one order" {
+  tab = open_game()
+  dot(tab, 0, [1])
+  label(tab, 1, "Ash")
+  dot(tab, 5, [6])
+  tab.click("Cross out")
+  tab.click("Bottle 2 as Brine: blank")
+  expect dots(tab) == "1 6" and marks(tab) == ["1 as Ash: labeled", "2 as Brine: crossed"]
+  tab.press("ctrl+z")
+  expect dots(tab) == "1 6" and marks(tab) == ["1 as Ash: labeled"]
+  tab.press("ctrl+z")
+  expect dots(tab) == "1" and marks(tab) == ["1 as Ash: labeled"]
+  tab.press("ctrl+z")
+  expect dots(tab) == "1" and marks(tab) == []
+  tab.press("ctrl+z")
+  expect dots(tab) == "" and marks(tab) == []
+}
+
+test "Ctrl+Z waits for a forecast to close, and the forecast then follows the dots" {
+  set_time_limit(2m)
+  tab = open_game()
+  dot(tab, 0, [1, 5])
+  tab.click("Forecast for dish I")
+  tab.press("ctrl+z")
+  expect dots(tab) == "1 5"
+  tab.click("Close")
+  tab.press("ctrl+z")
+  expect dots(tab) == "1"
+  tab.click("Forecast for dish I")
+  expect tab.texts(css(".looks label")) == ["clear liquid 40,320"]
+}
+
+test "Ctrl+Z goes on working once it has removed the forecast button that had the focus" {
+  tab = open_game()
+  dot(tab, 5, [6])
+  dot(tab, 0, [1])
+  tab.focus("Forecast for dish I")
+  tab.press("ctrl+z")
+  tab.press("ctrl+z")
+  expect dots(tab) == ""
+}
+
+test "another tab's dot forgets the steps, and that tab's Undo takes it from both" {
+  set_time_limit(2m)
+  (tab, other) = (open_game(), open_game())
+  dot(tab, 0, [1, 5])
+  dot(other, 5, [6])
+  expect dots(tab) == "1 5 6" and tab.is_disabled("Undo")
+  other.click("Undo")
+  expect dots(tab) == "1 5" and dots(other) == "1 5"
+  expect tab.is_disabled("Undo") and other.is_disabled("Undo")
+}
+
+test "Undo doesn't erase dots from another tab that this one hasn't heard of" {
+  (tab, other) = (open_game(), open_game(browser: "other"))
+  dot(tab, 0, [1])
+  dot(other, 0, [1, 5])
+  tab.store(:local, "diary", other.stored(:local, "diary"), is_heard: false)
+  if each(false, true) { dot(tab, 5, [6]) }
+  tab.click("Undo")
+  expect dots(tab) == "1 5" and tab.is_disabled("Undo")
+}
+
+test "the steps outlast another night's dots, but not leaving for a night with the same ones" {
+  (tab, other) = (open_game(), open_game("/?night=2"))
+  dot(tab, 0, [1])
+  dot(other, 0, [1])
+  expect tab.is_enabled("Undo")
+  tab.click("Night 2")
+  expect dots(tab) == "1" and tab.is_disabled("Undo")
+  tab.back()
+  expect dots(tab) == "1" and tab.is_disabled("Undo")
+}
+
+test "a released pane leaves nothing to undo, while its drops run or after" {
+  set_time_limit(2m)
+  tab = open_game()
+  dot_west_pane(tab)
+  tab.click("Release the west pane")
+  expect tab.is_disabled("Undo")
+  tab.press("ctrl+z")
+  wait(6s)
+  tab.press("ctrl+z")
+  expect dots(tab) == full_west_pane and tab.texts(css(".dishes b")) == west_dishes
+  expect tab.is_disabled("Undo")
+}
+
+test "Undo passes over a released pane's steps to the others, whichever tab released it" {
+  set_time_limit(2m)
+  (tab, other) = (open_game(), open_game())
+  dot(tab, 0, [3])
+  label(tab, 1, "Ash")
+  tab.click("Wipe the west pane")
+  dot(tab, 5, [6])
+  dot(tab, 0, [1, 5])
+  release(if each(true, false) { tab } else { other }, "west")
+  tab.click("Undo")
+  expect dots(tab) == "1 5" and marks(tab) == ["1 as Ash: labeled"]
+  tab.click("Undo")
+  expect dots(tab) == "1 5" and marks(tab) == [] and tab.is_disabled("Undo")
+  expect tab.texts(css(".dishes b")) == ["red liquid"]
+}
+
+test "Undo leaves the dots of a pane that another tab has released unheard" {
+  (tab, other) = (open_game(), open_game(browser: "other"))
+  dot(tab, 5, [6])
+  dot(tab, 0, [1, 5])
+  other.store(:local, "diary", tab.stored(:local, "diary"))
+  other.click("Release the west pane")
+  tab.store(:local, "diary", other.stored(:local, "diary"), is_heard: false)
+  tab.click("Undo")
+  expect dots(tab) == "1 5" and tab.is_disabled(inlet(0, 0)) and tab.is_disabled("Undo")
+}
