@@ -1,7 +1,8 @@
 // Undoing dots. The tests of undoing notes are in views/notebook.tests.
-import test_tabs { BrowserTab, css, wait }
+import test_tabs { BoundingBox, BrowserTab, css, wait }
 import ./steps {
-  dot, dot_west_pane, inlet, label, marks, open_game, outlooks, release, west_dishes,
+  dot, dot_west_pane, finish_night, inlet, label, marks, open_game, outlooks, release, true_labels,
+  west_dishes,
 }
 
 with test_tabs
@@ -181,4 +182,46 @@ test "Undo leaves the dots of a pane that another tab has released unheard" {
   tab.store(:local, "diary", other.stored(:local, "diary"), is_heard: false)
   tab.click("Undo")
   expect dots(tab) == "1 5" and tab.is_disabled(inlet(0, 0)) and tab.is_disabled("Undo")
+}
+
+const near_undo = css(".near-undo button")
+
+fn is_in_view(box: BoundingBox, width: Int, height: Int) -> Bool {
+  0.0 <= box.x <= F64(width) - box.width and 0.0 <= box.y <= F64(height) - box.height
+}
+
+test "a phone has the rings and an Undo in view together, which brings back a wiped pane" {
+  set_time_limit(2m)
+  (width, height) = each((390, 800), (360, 640), (844, 390))
+  tab = open_game()
+  tab.resize(width, height)
+  expect tab.is_disabled(near_undo)
+  dot_west_pane(tab)
+  tab.tap("Wipe the west pane")
+
+  // Only a shorter screen has had to scroll to Wipe.
+  if height < 800 { tab.scroll_by(css("html"), 0.0, -1000.0) }
+  for box in tab.bounding_boxes(css(".pane-west .inlet")) + [tab.bounding_box(near_undo)] {
+    expect is_in_view(box, width, height)
+  }
+
+  tab.tap(near_undo)
+  expect dots(tab) == full_west_pane
+}
+
+test "the Undo under the panes stays for the last pane and after a release, and goes at dawn" {
+  set_time_limit(2m)
+  tab = open_game()
+  tab.resize(1280, 800)
+  expect not tab.is_visible(near_undo)
+  tab.resize(390, 800)
+  label(tab, 1, "Ash")
+  dot(tab, 8, [1, 2, 3])
+  release(tab, "east")
+  expect is_in_view(tab.bounding_box(inlet(8, 2)), 390, 800)
+  expect is_in_view(tab.bounding_box(near_undo), 390, 800)
+  tab.tap(near_undo)
+  expect dots(tab) == "1 2 3" and marks(tab) == [] and tab.is_disabled(near_undo)
+  finish_night(tab, true_labels)
+  expect not tab.is_visible(near_undo)
 }

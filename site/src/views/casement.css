@@ -64,6 +64,13 @@
 footer { display: flex; align-items: center; justify-content: center; gap: 0.4rem; min-height: 2.4rem; }
 footer:empty { min-height: 0; }
 
+/* Once the notes are below the panes, so is their Undo. This one stays on screen with the panes. */
+.near-undo { display: none; }
+
+@media (width < 66rem) {
+  .near-undo { position: sticky; bottom: 0.4rem; display: grid; width: fit-content; margin-left: auto; border-radius: 6px; background: #1a110c; }
+}
+
 /* A phone shows one pane, and enough of the next to invite a swipe. */
 @media (width < 44rem) {
   .casement { grid-template-columns: repeat(3, 86%); overflow-x: auto; scroll-snap-type: x mandatory; }

@@ -1,4 +1,5 @@
 // The window, with its three panes.
+import ../diary
 import ../paint/glass { Glass }
 import ../paint/layout { course_of, dot_y, groove_spacing, pane_height, pane_width }
 import ../rules/forecast { plan_for }
@@ -9,8 +10,15 @@ import ./picture { Picture }
 import ./sill { Sill }
 
 pub view Casement() {
-  <div class="casement">
-    for pane in Pane.all { <PaneView pane={pane}/> }
+  <div>
+    <div class="casement">
+      for pane in Pane.all { <PaneView pane={pane}/> }
+    </div>
+    if not session.current.is_over {
+      <div class="near-undo">
+        <button disabled={not diary.can_undo} on.click={diary.undo()}>"Undo"</button>
+      </div>
+    }
   </div>
 }
 
