@@ -40,7 +40,7 @@ pub view Instructions(on.close) {
         </p>
         <p>
           <b>"Undo. "</b>
-          "Click it, or press Ctrl+Z or Cmd+Z, to take back a change to your notes. It never gives back a pane, and a hint stays counted."
+          "Click it, or press Ctrl+Z or Cmd+Z, to take back a change to your dots or notes, even a wipe. A released pane keeps its dots, and a hint stays counted."
         </p>
       </div>
     </div>

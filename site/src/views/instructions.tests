@@ -10,6 +10,7 @@ test "the instructions play an example from tonight's book, and spend no pane" {
   expect tab.texts(css(".story li"))
     == ["Brine and Gloam make Pearl.", "Pearl and Ash fizz.", "Pearl and Echo turn yellow."]
   expect tab.has_text(css("dialog"), "Undo. Click it, or press Ctrl+Z or Cmd+Z")
+  expect tab.has_text(css("dialog"), "take back a change to your dots or notes")
   expect tab.has_text(css("dialog"), "Forecast. The line under a dotted pane")
   expect tab.has_text(css("dialog"), "A Grand Alchemist also earns Foresight")
   wait(5500ms)
