@@ -62,8 +62,19 @@ pub fn Game.draft(self) -> Draft { Draft { dots: @dots, notes: @notes } }
 
 // As much of an earlier draft as can come back, since a pane that's been released keeps its dots.
 pub fn Game.restorable(self, earlier: Draft) -> Draft {
+  claim result.notes == earlier.notes
+  claim every dish: Dish {
+    result.dots[dish] == if @is_spent(pane_of(dish)) { @dots[dish] } else { earlier.dots[dish] }
+  }
+
   var draft = earlier
   for dish in 0..dish_count {
+    invariant draft.notes == earlier.notes
+    invariant every other: Dish {
+      is_kept = other < dish and @is_spent(pane_of(other))
+      draft.dots[other] == if is_kept { @dots[other] } else { earlier.dots[other] }
+    }
+
     if @is_spent(pane_of(dish)) { draft.dots[dish] = @dots[dish] }
   }
 
@@ -121,6 +132,11 @@ pub fn Game.play(edit self, move: Move) {
 
   // Undo gives back dots and notes, and never a pane, a hint or a night.
   claim if move is :restore(_) { self == Game { ..old self, dots: @dots, notes: @notes } }
+  claim if move is :restore(earlier) and not old @is_over {
+    every dish: Dish {
+      @is_spent(pane_of(dish)) or @dots[dish] == earlier.dots[dish]
+    }
+  }
 
   if @is_over { return }
   match move {

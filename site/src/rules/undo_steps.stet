@@ -1,5 +1,6 @@
 // The steps that Undo can take back. Each is the dots and notes as they were before one action.
-import ./game { Draft, Game }
+import ./game { Draft, Game, Move }
+import ./panes { Dish, pane_of }
 
 // `latest` is the draft that the steps lead up to.
 pub type UndoSteps { earlier: List<Draft>, latest: Draft }
@@ -32,6 +33,10 @@ pub fn UndoSteps.catch_up(edit self, draft: Draft) {
 pub fn UndoSteps.record(edit self, before: Draft, after: Draft) {
   claim @latest == after
   claim if before == after == old @latest { identical(self, old self) }
+  claim if before == old @latest and after != before { @earlier == old @earlier + [before] }
+  claim if before != old @latest {
+    @earlier.size == if after == before { 0 } else { 1 }
+  }
 
   @catch_up(before)
   if after == before { return }
@@ -49,13 +54,59 @@ pub fn UndoSteps.undo(edit self, game: Game) -> Draft? {
   @latest
 }
 
-// Whatever steps there were, Undo gives back just the dots and notes from before the last.
-pub proof fn undo_takes_back_one_step(steps: UndoSteps, before: Draft, after: Game) {
-  require before != after.draft() and after.restorable(before) == before and not after.is_over
-  claim undone(steps, before, after) == before
+// Undo is enabled just when pressing it would change a dot or a note.
+pub proof fn undo_is_never_idle(steps: UndoSteps, game: Game) {
+  claim steps.can_undo(game) == (undone(steps, game).game.draft() != game.draft())
 }
 
-fn undone(take steps: UndoSteps, before: Draft, after: Game) -> Draft? {
-  steps.record(before, after.draft())
-  steps.undo(after)
+// Whatever steps there were, Undo takes back just the last move, and leaves those steps to go on.
+pub proof fn undo_takes_back_one_step(steps: UndoSteps, game: Game, move: Move) {
+  after = played(steps, game, move)
+  back = undone(after.steps, after.game)
+  claim if after.game.draft() != game.draft() {
+    back.game.draft() == game.draft() and (steps.latest != game.draft() or back.steps == steps)
+  }
+}
+
+// Whatever has been released since, Undo changes only what one step changed, and puts all of that
+// back but a released pane's dots. The newer steps that it drops had nothing left to take back.
+pub proof fn undo_keeps_to_one_step(steps: UndoSteps, game: Game) {
+  back = undone(steps, game)
+  step = back.steps.earlier.size
+  claim if steps.can_undo(game) {
+    step < steps.earlier.size
+      and back.steps.earlier == steps.earlier[..step]
+      and back.steps.latest == back.game.draft()
+      and stands_at(back.game, steps.earlier[step])
+      and every newer in step + 1..=steps.earlier.size {
+        stands_at(game, steps.earlier.get(newer) else steps.latest)
+      }
+  }
+
+  // No step is out of reach while it has something to take back.
+  claim if not game.is_over and game.draft() == steps.latest and not steps.can_undo(game) {
+    every draft in steps.earlier { stands_at(game, draft) }
+  }
+}
+
+// The game has the draft's notes, and its dots on every pane that hasn't been released.
+spec fn stands_at(game: Game, draft: Draft) -> Bool {
+  game.notes == draft.notes and every dish: Dish {
+    game.is_spent(pane_of(dish)) or game.dots[dish] == draft.dots[dish]
+  }
+}
+
+data Outcome { steps: UndoSteps, game: Game }
+
+// These two do what the diary does for a move and for Undo.
+fn played(take steps: UndoSteps, take game: Game, move: Move) -> Outcome {
+  before = game.draft()
+  game.play(move)
+  steps.record(before, game.draft())
+  Outcome { steps, game }
+}
+
+fn undone(take steps: UndoSteps, take game: Game) -> Outcome {
+  if steps.undo(game) is some(draft) { game.play(:restore(draft)) }
+  Outcome { steps, game }
 }
