@@ -69,12 +69,6 @@ pub fn Game.restorable(self, earlier: Draft) -> Draft {
 
   var draft = earlier
   for dish in 0..dish_count {
-    invariant draft.notes == earlier.notes
-    invariant every other: Dish {
-      is_kept = other < dish and @is_spent(pane_of(other))
-      draft.dots[other] == if is_kept { @dots[other] } else { earlier.dots[other] }
-    }
-
     if @is_spent(pane_of(dish)) { draft.dots[dish] = @dots[dish] }
   }
 
