@@ -85,8 +85,10 @@ The proofs are about the functions in site/src/rules, for calls that return. The
 - Handing in names a game, and ends only one that's still the same, so the labels that are judged are that game's. That it's the one that you were asked about is only tested.
 - No two bottles carry the same label. Marking a square changes no other, except that a label replaces any in its row or column.
 - A hint changes no other bottle's marks, except to take a label that it needs. Peeling the labels leaves the crosses, and no other move but Undo touches the notes.
-- Undo's move puts back just the notes that it's given, and changes no dot, pane, hint or game that's been handed in.
-- Straight after a step is recorded, undoing it gives the notes from just before it. An action that changes nothing adds no step, and being told of notes that the steps didn't lead to forgets them all. Going back several steps is only tested.
+- Undo's move puts back just the notes and dots that it's given, apart from a released pane's dots. It changes no pane, hint or game that's been handed in.
+- Straight after a move that changed a dot or a note is recorded, undoing it gives the dots, notes and steps from just before it. An action that changes neither adds no step, and being told of dots or notes that the steps didn't lead to forgets them all.
+- Whatever has been released since, Undo takes back the newest step that has anything left to take back, and changes only what that step changed. The older steps stay.
+- Undo is offered just when it would change a dot or a note. That the buttons follow this, and that the page records each action and tells the steps of another tab's, is only tested.
 - A hint that's been taken stays counted, and no other move counts as one.
 - Truth is earned just if every label is right, and the other seals only with it: Proof just if one way was left, Wit just if no hint was taken, and Thrift just if Proof was earned with a clean pane. None is counted twice.
 - A release takes the next place in the order of release, and no other move changes that order.
@@ -107,7 +109,8 @@ Indexes and ranges are guarded wherever the compiler can't rule out a mistake. S
 - Which panes have an outlook and which dishes a forecast, that they keep up with dots, landings and other tabs, that a forecast closes, and that looking saves nothing.
 - That games from before there were forecasts open as they were, with their seals and rank.
 - Which bottle a hint is about, whether it's called a mistake, and that the page counts each hint that it tells.
-- That each action is one step for Undo, when the steps are forgotten, and its keys. Drawn actions in two tabs are compared with a list of all that the notes have been.
+- That each action is one step for Undo, when the steps are forgotten, and its keys. Drawn actions in two tabs are compared with a list of all that the dots and notes have been.
+- That Undo leaves the bottle that you hold, that the dots it brings back are saved and have their outlooks and forecasts, and that a phone has an Undo in view with the rings.
 - That the question closes, and nothing is handed in, whichever way another tab changes the game.
 - That a damaged save is announced, and that each link opens the night that it names.
 - That the cat's answer goes once the dishes or the notes change.
@@ -115,9 +118,9 @@ Indexes and ranges are guarded wherever the compiler can't rule out a mistake. S
 - The order of the readings, of the looks and of the essences that sum up a bottle, the count of right labels, and the rank.
 - All that the page prints, paints and does: the book, the dishes, the frost, the trays, the sparks, the three speeds, reduced motion, turning the sound off, hints, the verdict, the notes at dawn, reloading, several tabs, damaged storage and small screens.
 
-Tests also compare the search with trying every labeling, outlooks and forecasts with running every way's cascades, and the check for twins with really trading two names.
+Tests also compare the search with trying every labeling, outlooks and forecasts with running every way's cascades, the check for twins with really trading two names, and Undo with replaying the game without the action.
 
-How quick dotting is was measured by hand, and no test checks it. With all 27 rings dotted and nothing released, a dot takes about 20 ms in Chromium on a desktop processor, and opening the largest forecast about 130 ms.
+How quick dotting is was measured by hand, and no test checks it. With all 27 rings dotted and nothing released, a dot or its Undo takes about 20 ms in Chromium on a desktop processor, and opening the largest forecast about 130 ms. Passing over 10,000 steps on a released pane takes about 30 ms.
 
 The tests hear which notes are struck, but not what the browser makes of them.
 
@@ -136,11 +139,12 @@ A saved game holds only dots, notes and the order that its panes were released i
 
 The port `Meddler`, in session.stet, lets a test shuffle the bottles and keep the book. The real page never does. The port `Speaker`, in chimes.stet, lets a test listen.
 
-The page uses Stet's look, icons, dialogs, menus, shortcuts, undo history and data table. It leaves these parts:
+The page uses Stet's look, icons, dialogs, menus, shortcuts and data table. It leaves these parts:
 
 - The notes aren't a data table, since they're a fixed board of 64 toggles with nothing to sort or type. Nor is the book, which is a list of pairs under headings.
 - A forecast's looks are radio buttons and not a data table. They're one choice in a fixed order, which the arrow keys go through and one Tab leaves.
 - Dragging a bottle doesn't use extra/sortable, since the bottle stays on its shelf and nothing is reordered.
+- The steps for Undo are a list and not extra/undo, whose history can't be looked through. Undo has to know whether any step is left that isn't on a released pane.
 - On a phone the panes are swiped and aren't tabs, since they're one picture.
 - The cat's words aren't toasts or tooltips, since they have to stay while you think.
 - The two warnings are the look's alerts and not toasts. They stay while you play, and a toast would lie over the notes or the bottles.
