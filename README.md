@@ -43,32 +43,32 @@ Three panes that are poorly planned can leave you guessing. The page says how ma
 
 ## What's proved
 
-The proofs are about the functions in site/src/rules, for calls that return. They stop there: what the page passes to those functions, and what it makes of their answers, is only tested.
+The proofs cover the game's rules, in site/src/rules. They say that an answer is right, but not that one always comes. The page around the rules is only tested: what it asks them, and how it shows and saves their answers.
 
 **The book and the bottles**
 
-- No book can exist in which two substances, essences or compounds, could trade names, and the check for that refuses no other book. The rule is stated a second way, which shares no code with the check but looking up a pair.
+- No book can exist in which two substances, essences or compounds, could trade names, and the check for that refuses no other book.
 - No shuffle of the essences' names leaves an invented book the same. The compounds keep their names in this, since they're known by sight.
-- The list of pairs that's made for each of the book's headings has just the pairs with that reaction, and every reaction has a heading.
+- Every reaction has a heading in the book, which lists just the pairs that have that reaction.
 - Each essence is in exactly one of the eight bottles.
 
 **The panes**
 
-- A cascade starts with the contents of the bottles that were dotted. Its drops change only where grooves join, and there they change as the first rule says. The reaction that's given for a meeting is the book's, for the two drops that met.
+- A cascade starts with the contents of the bottles that were dotted. Its drops change only where grooves join, and there they react as the book says. The drop that runs on keeps the fizz and the dyes of both.
 - A drop's look has its fizz, its compound if it is one, and the color that its dyes mix to.
 - A dish is dry just if none of its grooves was dotted. It fizzes, or shows a dye, just if a meeting above it had that reaction, and holds a compound only if one made it.
 - At any speed and frame rate, an animation passes the stages in order, skips none, and ends on the dish that was worked out.
-- Without frost, the drops, trails, meetings and reactions that the painter is given are the cascade's own.
-- Until a frosted drop has passed the last stage, it's given to the painter as plain water. No reaction or colored trail is given under frost, and no dish before its drop lands.
+- Without frost, the drops, trails, meetings and reactions to be drawn are the real ones.
+- Under frost, a drop looks like water until it has passed the last stage, and no reaction or colored trail shows. No dish shows before its drop lands.
 
 **What the player can learn**
 
-- The clues are the dishes of the panes that were released and have landed, and no others. Keeping track of which have landed is only tested.
-- Until the labels are handed in, two shelves that gave the same dishes give the same clues, and the same drops, trails and meetings at every moment, and neither is revealed. This covers the three functions in rules/sight.stet. The compiler keeps the shelf from all code outside rules/, but the proof wouldn't see a fourth function that was added there, or a new method of `Glimpse`.
+- The clues are the dishes of the panes that were released and have landed, and no others.
+- Until the labels are handed in, two shelves that gave the same dishes can't be told apart. They give the same clues, and the same drops, trails and meetings at every moment.
 - The ways left to label the shelf are all those that explain every dish, each once, and no others. The true one is always among them.
 - A dish's readings are all the ways to label its bottles that explain it and that the notes allow, each once, and no others.
 - A hint lists just the essences that its bottle has in the ways that are left, so it never rules out the truth. It crosses out just the others, and labels the bottle if one is left.
-- The cat gives no hint only if every square that the notes leave open is still possible. It then reports a clash if none of the ways that are left agrees with the notes, and otherwise has nothing to add.
+- The cat has a hint whenever the notes leave open a square that the dishes rule out. When it has none, it reports a clash just if no way that's left agrees with the notes. That it stops giving hints, which cost a seal, once it has nothing to add is only tested.
 
 **Outlooks and forecasts**
 
@@ -81,19 +81,25 @@ The proofs are about the functions in site/src/rules, for calls that return. The
 
 **Moves and seals**
 
-- No move changes a released pane or a game that's been handed in, and only handing in eight labels ends a game.
-- Handing in names a game, and ends only one that's still the same, so the labels that are judged are that game's. That it's the one that you were asked about is only tested.
+- Once a pane is released, no move changes it, and the same goes for a game that's been handed in. Only handing in eight labels ends a game.
+- Handing in does nothing if the game has changed since you agreed to it, so the labels that are judged are the ones that you agreed to.
 - No two bottles carry the same label. Marking a square changes no other, except that a label replaces any in its row or column.
-- A hint changes no other bottle's marks, except to take a label that it needs. Peeling the labels leaves the crosses, and no other move but Undo touches the notes.
-- Undo's move puts back just the notes and dots that it's given, apart from a released pane's dots. It changes no pane, hint or game that's been handed in.
-- Straight after a move that changed a dot or a note is recorded, undoing it gives the dots, notes and steps from just before it. An action that changes neither adds no step, and being told of dots or notes that the steps didn't lead to forgets them all.
-- Whatever has been released since, Undo takes back the newest step that has anything left to take back, and changes only what that step changed. The older steps stay.
-- Undo is offered just when it would change a dot or a note. That the buttons follow this, and that the page records each action and tells the steps of another tab's, is only tested.
+- A hint changes no other bottle's marks, except to take a label that it needs. Peeling the labels leaves the crosses. Only marking, hints, peeling and Undo change the notes.
 - A hint that's been taken stays counted, and no other move counts as one.
 - Truth is earned just if every label is right, and the other seals only with it: Proof just if one way was left, Wit just if no hint was taken, and Thrift just if Proof was earned with a clean pane. None is counted twice.
-- A release takes the next place in the order of release, and no other move changes that order.
-- Foresight is earned just if Thrift is, and some pane in that order was sure to settle it, going by the dishes of the panes before it. Those include any that were released before there were forecasts, and a game that has only those never earns it. Whether a pane was sure and which seals are earned are proved apart, and putting them together is only tested.
+- The order that the panes were released in is recorded, and nothing else changes it.
+- Foresight is earned just if Thrift is, and some pane was sure to settle it, going by the dishes of the panes released before it. A pane from before there were forecasts counts as earlier, and never earns it.
 - At dawn a square is judged right just if it's labeled and true, wrong just if it's labeled and isn't, and missed just if it's true and isn't labeled.
+
+**Undo**
+
+- Straight after a move that changed a dot or a note, Undo brings back the dots and notes from just before it. An action that changes neither isn't a step.
+- Undo takes back the newest step that has anything left to take back, and changes only what that step changed. The older steps stay.
+- A released pane keeps its dots. Undo never takes back a release, the price of a hint, or handing in.
+- Undo is offered just when it would change a dot or a note.
+- If the dots or notes change without a step, as when another tab changes them, all the steps are forgotten.
+
+What the other moves do to the dots of an unreleased pane is only tested: that a dot goes on its ring, that a wipe clears just its pane, and that nothing else, even a release, moves a dot.
 
 ## What's checked as it runs
 
@@ -105,13 +111,13 @@ Indexes and ranges are guarded wherever the compiler can't rule out a mistake. S
 - That the whole page, with its readings, forecasts, hints and questions, is the same for two shelves that give the same dishes. Five scenes are played with one such pair. The canvas is compared at a few points, and the chimes by their pitch and their moment.
 - That nights stay as they are. The books and bottles of the first 1,000 are pinned, with 161 far ones, 900 dishes and a saved game.
 - That three panes are enough. A simple planner is certain of every label on each of the first 40 nights.
-- That dotting and wiping change just the grooves that they should.
+- Which panes have landed, and that the seals go by the right count of ways and the right pane.
 - Which panes have an outlook and which dishes a forecast, that they keep up with dots, landings and other tabs, that a forecast closes, and that looking saves nothing.
 - That games from before there were forecasts open as they were, with their seals and rank.
 - Which bottle a hint is about, whether it's called a mistake, and that the page counts each hint that it tells.
-- That each action is one step for Undo, when the steps are forgotten, and its keys. Drawn actions in two tabs are compared with a list of all that the dots and notes have been.
+- That each action is one step for Undo, when the steps are forgotten, and its buttons and keys. Drawn actions in two tabs are compared with a list of all that the dots and notes have been.
 - That Undo leaves the bottle that you hold, that the dots it brings back are saved and have their outlooks and forecasts, and that a phone has an Undo in view with the rings.
-- That the question closes, and nothing is handed in, whichever way another tab changes the game.
+- That the game you agree to is the one that you were asked about: the question closes, and nothing is handed in, whichever way another tab changes the game.
 - That a damaged save is announced, and that each link opens the night that it names.
 - That the cat's answer goes once the dishes or the notes change.
 - That the arrow keys change nothing in a game, and a number picks up its bottle, whichever of the page's controls has the focus. An open dialog or menu keeps the numbers to itself.
@@ -136,6 +142,8 @@ It's in site/src, with each file's tests beside it.
 | session, diary | The state of the night that's being played, what's saved, and the steps for Undo. |
 
 A saved game holds only dots, notes and the order that its panes were released in, and its book and bottles come from the night's number. So a change to how those are invented changes every saved game and shared link. The tests in rules/night.tests are there to catch that. A page from before there were forecasts drops the order from every night when it saves, so those panes no longer earn Foresight.
+
+The compiler keeps the shelf from all code outside rules/, and the page learns of it through the three functions in rules/sight.stet. The proof that shelves can't be told apart covers those three. It wouldn't see a fourth, or a new method of `Glimpse`.
 
 The port `Meddler`, in session.stet, lets a test shuffle the bottles and keep the book. The real page never does. The port `Speaker`, in chimes.stet, lets a test listen.
 
