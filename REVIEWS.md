@@ -1,5 +1,38 @@
 # Reviews
 
+## 2027-01-08, a second look at the same code (50c6b6e)
+
+Two more small bugs. Neither loses a save or gives a wrong count. The bug and the seven points in the review below are still open.
+
+**What I tried,** on the released site in Chromium, keeping to what that review left out:
+
+- The readings: sorting them and then penciling one in, tabbing through 144, and keeping them open through a landing and another tab's moves.
+- Double clicks and double taps on Release and on the buttons that open or close a dish, a forecast and How to play, at eight window sizes. What covers what, at 13 phone and tablet sizes with touch.
+- A held Enter, the number pad, AZERTY and QWERTZ keys, and high-contrast colors.
+- Storage that's blocked, cleared by another tab, or full during Undo. Damaged settings, a frozen tab, Back while drops run or a dialog is open, and a restart of the browser's graphics.
+- Nine nights from the first dot to dawn at 1280 by 800, none of which scrolled. 128 rehearsals, which left no animation running. A diary of 2,000 nights, where a dot takes about 95 ms.
+
+I saw that the first dot's chime starts, but didn't hear it. Touch, the keyboards and high contrast were emulated, and I tried no other browser.
+
+### Bugs
+
+**1. The panes stay blank after the browser restarts its graphics.** A browser can do that by itself, as after a driver reset. I had to force it, so I can't say how often a player would meet it.
+
+- *Input.* Open night 1 in a Chromium whose canvases are accelerated. Without a GPU, start it with `--use-angle=swiftshader --enable-unsafe-swiftshader --ignore-gpu-blocklist --enable-gpu --enable-gpu-rasterization`. Send the DevTools command `Browser.crashGpuProcess`, and wait a few seconds.
+- *Right answer.* The panes are drawn again once the browser has given the canvases back, which it did. The grooves are what a player plans by: they show which drops meet, in what order, and which runs on.
+- *What it did.* All three panes went plain blue, with no grooves, frost, sill or saucers, and no message. The rings, drops, trails and puddles still showed, and Release still spent a pane. They were still blank after a release and 20 seconds more. Resizing the window or reloading brings them back.
+
+**2. The reading that you picked is swapped for another, which is then penciled in.** It takes two tabs or windows, as when you keep the notes in view in one, since a dish covers them.
+
+- *Input.* On night 1, with nothing saved, dot 1, 5 above dish I and release the west pane. Examine dish I, and pick the second reading, "Cinder Dusk". In a second tab, cross out bottle 1 as Ash. In the first, click "Pencil in this reading".
+- *Right answer.* Bottle 1 is labeled Cinder and bottle 5 Dusk. The cross rules out only "Ash Dusk", and the reading that was picked is still listed.
+- *What it did.* The highlight moved to "Cinder Fable" with no message, and bottle 5 was labeled Fable. The reading that's being watched in a forecast jumps in the same way.
+
+### For the owner to decide
+
+1. **Undo covers a forecast on an ordinary phone.** At 375 by 667, scrolled to the top, dot 1, 2, 3 above dish IX. Undo lies over its numeral and most of "forecast", and a tap there took back the 3. The "?" in the dish is still clear. It's covered at 1024 by 690 too. This is point 6 below, on larger screens.
+2. **In high contrast, the picked reading's first name can't be read.** With forced colors and a light theme, it's dark brown on dark blue. The rehearsal beside it still names it.
+
 ## 2027-01-08, after Undo for dots (31fd193)
 
 One small bug. I found no wrong dish, count, hint, seal or Undo.
