@@ -1,5 +1,5 @@
 // Undoing dots. The tests of undoing notes are in views/notebook.tests.
-import test_tabs { BoundingBox, BrowserTab, css, wait }
+import test_tabs { BoundingBox, BrowserTab, css, open_blank_tab, wait }
 import ./steps {
   dot, dot_west_pane, finish_night, inlet, label, marks, open_game, outlooks, release, true_labels,
   west_dishes,
@@ -224,4 +224,57 @@ test "the Undo under the panes stays for the last pane and after a release, and 
   expect dots(tab) == "1 2 3" and marks(tab) == [] and tab.is_disabled(near_undo)
   finish_night(tab, true_labels)
   expect not tab.is_visible(near_undo)
+}
+
+// Buttons are larger on a touch screen.
+fn open_phone(width: Int, height: Int) -> BrowserTab {
+  tab = open_blank_tab()
+  tab.add_touch_screen()
+  tab.resize(width, height)
+  tab.visit("/")
+  tab.set_frame_rate(5)
+  tab
+}
+
+fn scroll_to_top(tab: BrowserTab) { tab.scroll_by(css("html"), 0.0, -5000.0) }
+
+// A finger lands on whatever is on top, where `tap` would look for a clear part of its target.
+fn tap_middle(tab: BrowserTab, target: Str) {
+  (box, page) = (tab.bounding_box(target), tab.bounding_box(css("body")))
+  (x, y) = (box.x + box.width / 2.0 - page.x, box.y + box.height / 2.0 - page.y)
+  tab.finger_down(css("body"), x, y)
+  tab.finger_up()
+}
+
+fn scroll_down_to(tab: BrowserTab, target: Str, height: Int) {
+  box = tab.bounding_box(target)
+  hidden = box.y + box.height - F64(height)
+  if hidden > 0.0 { tab.scroll_by(css("html"), 0.0, hidden.ceil()) }
+}
+
+test "a tap on the last forecast, as soon as it shows, opens it and takes back no dot" {
+  set_time_limit(2m)
+  (width, height) = each((375, 667), (360, 640), (412, 732), (844, 390), (1024, 690))
+  tab = open_phone(width, height)
+  dot(tab, 8, [1, 2, 3])
+  scroll_to_top(tab)
+  scroll_down_to(tab, css("#forecast-8 small"), height)
+  tap_middle(tab, css("#forecast-8 small"))
+  expect dots(tab) == "1 2 3" and tab.texts(css("dialog h2")) == ["Forecast for dish IX"]
+}
+
+test "on a very short screen, a tap on the last ring dots it, and Undo is in view to take that back" {
+  set_time_limit(2m)
+  tab = open_phone(568, 320)
+  dot(tab, 8, [1])
+  scroll_to_top(tab)
+  scroll_down_to(tab, inlet(8, 2), 320)
+  tap_middle(tab, inlet(8, 2))
+  expect dots(tab) == "1 1"
+  for target in [inlet(8, 0), inlet(8, 2), near_undo] {
+    expect is_in_view(tab.bounding_box(target), 568, 320)
+  }
+
+  tap_middle(tab, near_undo)
+  expect dots(tab) == "1" and tab.texts(inlet(8, 0)) == ["1"]
 }
