@@ -1,4 +1,5 @@
 // Undoing dots. The tests of undoing notes are in views/notebook.tests.
+import random
 import test_tabs { BoundingBox, BrowserTab, css, open_blank_tab, wait }
 import ./steps {
   dot, dot_west_pane, finish_night, inlet, label, marks, open_game, outlooks, release, true_labels,
@@ -277,4 +278,60 @@ test "on a very short screen, a tap on the last ring dots it, and Undo is in vie
 
   tap_middle(tab, near_undo)
   expect dots(tab) == "1" and tab.texts(inlet(8, 0)) == ["1"]
+}
+
+// The panes are swiped, and only the part of them that's inside the casement shows.
+fn shown_parts(tab: BrowserTab, target: Str) -> List<BoundingBox> {
+  frame = tab.bounding_box(css(".casement"))
+  tab.bounding_boxes(target).filter(box => box.overlaps(frame)).map(box => {
+    (left, right) = (max(box.x, frame.x), min(box.x + box.width, frame.x + frame.width))
+    BoundingBox { ..box, x: left, width: right - left }
+  })
+}
+
+// The rings and dishes take taps well beyond their outlines, so all of the glass counts.
+fn expect_undo_to_be_clear(tab: BrowserTab, width: Int, height: Int) {
+  undos = tab.bounding_boxes(css("button", text: "Undo"))
+  controls = shown_parts(tab, css(".glazing, .casement button"))
+    + tab.bounding_boxes(css(":is(a, button):not(.casement *)"))
+  for undo in undos { expect controls.filter(box => box.overlaps(undo)) == [undo] }
+
+  if shown_parts(tab, css(".inlet")).any(ring => is_in_view(ring, width, height)) {
+    expect undos.any(
+      undo => is_in_view(
+        BoundingBox { ..undo, y: undo.y + undo.height / 2.0, height: 0.0 },
+        width,
+        height,
+      )
+    )
+  }
+}
+
+// There's a width from each of the page's layouts, and the height and the swipes are drawn.
+test "at any size and scroll, Undo lies over nothing that takes a tap, and shows if a ring does" {
+  set_time_limit(4m)
+  seed = each(0..4)
+  var rng = random.new(seed)
+  tab = if seed % 2 == 0 { open_phone(390, 800) } else { open_game() }
+  dot(tab, 2, [1, 5])
+  release(tab, "west")
+  for dish in [5, 8] { dot(tab, dish, [1, 2]) }
+
+  for (narrowest, widest) in [(320, 416), (416, 704), (704, 1056), (1056, 2560)] {
+    for (shortest, tallest) in [(240, 340), (340, 600), (600, 1100)] {
+      width = narrowest + rng.below(widest - narrowest)
+      height = shortest + rng.below(tallest - shortest)
+      tab.resize(width, height)
+      tab.scroll_by(css(".casement"), F64(rng.below(2000) - 1000), 0.0)
+      scroll_to_top(tab)
+
+      // A step is shorter than Undo and the smallest button together, so it skips no overlap.
+      loop {
+        expect_undo_to_be_clear(tab, width, height)
+        panes = tab.bounding_box(css(".casement"))
+        tab.scroll_by(css("html"), 0.0, 45.0)
+        if panes.y + panes.height < 0.0 or tab.bounding_box(css(".casement")) == panes { break }
+      }
+    }
+  }
 }
