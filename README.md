@@ -33,7 +33,7 @@ It's written in Stet, whose pages are experimental, and it has only been tried i
 - **At dawn the notes are marked.** A right label keeps its tick, a wrong one says "wrong", and that bottle's true square says "true", even if it was crossed out.
 - **Undo takes back the last action on the dots or the notes,** and changes nothing that the action didn't change. Ctrl+Z or Cmd+Z does the same unless a dialog or menu is open. A step is a dot that's put on, replaced or rubbed off, a wipe, a square, a tag, a peel, a whole penciled reading or one hint's marks, if it changed a ring or a mark. Undo goes back through all the steps, newest first, and there's no Redo. The bottle that you hold stays, a hint stays counted, and labels that were handed in can't be undone. The dots and notes are saved but the steps aren't: they're forgotten on a reload, on leaving the night, and when another tab changes that night's dots or notes.
 - **A released pane keeps its dots,** whichever tab released it. Undo passes over the steps on that pane, and still takes back those on the other panes and the notes, from before the release as well as after. It's enabled only while there's one of those, so a press always takes something back.
-- **Undo stays within reach of the panes.** In a narrow window, where the notes are below them, there's a second Undo under the panes until dawn. It keeps to the bottom of the screen while they run off it.
+- **Undo stays within reach of the panes, and lies over nothing.** In a narrow or very short window, where the notes' Undo is out of view, there's a second one beside the panes until dawn. It has a column to itself, and stays on screen for as long as they do.
 - **A hint crosses out just what its bottle can't hold,** so it rubs out that bottle's crosses on essences that are still possible. Being told of a clash, when no one bottle is to blame, is free.
 - **The labels that are judged are the ones that you were asked about.** If another tab changes that night's game while "Hand in these labels?" is open, the question closes, nothing is handed in, and the page says why. That stays until you dismiss it, try again or leave the night.
 - **A damaged save is announced, and isn't mended.** All nights are saved as one text. If any of it can't be read, every night starts afresh, and the page says so until you dismiss that, even after a reload. The next move, or dismissing it, moves the old text to "diary.unread" in the browser's storage. A tab that was already open keeps its nights, and has nothing to announce, unless another starts afresh before it next saves.
@@ -116,7 +116,8 @@ Indexes and ranges are guarded wherever the compiler can't rule out a mistake. S
 - That games from before there were forecasts open as they were, with their seals and rank.
 - Which bottle a hint is about, whether it's called a mistake, and that the page counts each hint that it tells.
 - That each action is one step for Undo, when the steps are forgotten, and its buttons and keys. Drawn actions in two tabs are compared with a list of all that the dots and notes have been.
-- That Undo leaves the bottle that you hold, that the dots it brings back are saved and have their outlooks and forecasts, and that a phone has an Undo in view with the rings.
+- That Undo leaves the bottle that you hold, and that the dots it brings back are saved and have their outlooks and forecasts.
+- That Undo lies over no ring, dish, forecast or other button, and is in view with the rings. The panes are scrolled through at 48 drawn window sizes.
 - That the game you agree to is the one that you were asked about: the question closes, and nothing is handed in, whichever way another tab changes the game.
 - That a damaged save is announced, and that each link opens the night that it names.
 - That the cat's answer goes once the dishes or the notes change.

@@ -210,7 +210,7 @@ test "a phone has the rings and an Undo in view together, which brings back a wi
   expect dots(tab) == full_west_pane
 }
 
-test "the Undo under the panes stays for the last pane and after a release, and goes at dawn" {
+test "the Undo beside the panes stays for the last pane and after a release, and goes at dawn" {
   set_time_limit(2m)
   tab = open_game()
   tab.resize(1280, 800)

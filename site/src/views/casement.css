@@ -64,15 +64,18 @@
 footer { display: flex; align-items: center; justify-content: center; gap: 0.4rem; min-height: 2.4rem; }
 footer:empty { min-height: 0; }
 
-/* Once the notes are below the panes, so is their Undo. This one stays on screen with the panes. */
+/* The notes' Undo is out of view in a narrow or short window. This one stays on screen with the
+   panes, and has a column to itself, so that it slides over nothing. */
 .near-undo { display: none; }
 
-@media (width < 66rem) {
-  .near-undo { position: sticky; bottom: 0.4rem; display: grid; width: fit-content; margin-left: auto; border-radius: 6px; background: #1a110c; }
+@media (width < 66rem) or (height < 30rem) {
+  .window { display: grid; grid-template-columns: minmax(0, 1fr) auto; align-items: center; }
+  .near-undo { position: sticky; inset-block: 0.4rem; display: grid; margin-inline: 0.25rem -0.35rem; }
+  .near-undo button { padding-inline: 0.2rem; font-size: 0.85rem; }
 }
 
 /* A phone shows one pane, and enough of the next to invite a swipe. */
 @media (width < 44rem) {
-  .casement { grid-template-columns: repeat(3, 86%); overflow-x: auto; scroll-snap-type: x mandatory; }
+  .casement { grid-template-columns: repeat(3, 90%); overflow-x: auto; scroll-snap-type: x mandatory; }
   .pane { scroll-snap-align: center; }
 }

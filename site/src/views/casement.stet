@@ -10,7 +10,7 @@ import ./picture { Picture }
 import ./sill { Sill }
 
 pub view Casement() {
-  <div>
+  <div class="window">
     <div class="casement">
       for pane in Pane.all { <PaneView pane={pane}/> }
     </div>
