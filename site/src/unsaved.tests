@@ -1,4 +1,5 @@
 // Moves that were made while the storage was full.
+import random
 import test_tabs { BrowserTab, css }
 import ./steps { dot, open_game }
 
@@ -60,4 +61,75 @@ test "a setting that couldn't be saved goes with the next change, and keeps anot
   tab.reload()
   expect tab.attribute("Sound", "aria-pressed") == "false"
   expect tab.attribute(if is_by_move { "Slow" } else { "Fast" }, "aria-pressed") == "true"
+}
+
+type Step =
+  | dot(tab: Int, dish: Int, number: Int, has_room: Bool)
+  | turn_night(tab: Int)
+  | reload(tab: Int)
+
+// The dot on the first ring above each of the west pane's dishes, or "" for none.
+type Rings = List<Text>
+
+// What one tab should show: its night, and the nights that it has changed and couldn't save.
+data ModelTab { night: Int = 0, unsaved: [Rings?; 2] = [none; 2], is_warned: Bool = false }
+
+fn expect_to_follow_model(steps: [Step]) {
+  tabs = [open_game("/?night=1"), open_game("/?night=1"), open_game("/?night=1")]
+  var models = List.filled(3, ModelTab {})
+  var saved: List<Rings> = [["", "", ""], ["", "", ""]]
+  for step in steps {
+    match step {
+      :dot(i, dish, number, has_room) => {
+        tabs[i].set_storage_full(not has_room)
+        dot(tabs[i], dish, [number])
+        tabs[i].set_storage_full(false)
+
+        var rings = models[i].unsaved[models[i].night] else saved[models[i].night]
+        rings[dish] = if rings[dish] == "{number}" { "" } else { "{number}" }
+        models[i].unsaved[models[i].night] = if rings == saved[models[i].night] {
+          none
+        } else {
+          rings
+        }
+
+        models[i].is_warned = not has_room
+        if has_room {
+          for night in 0..2 {
+            saved[night] = copy (models[i].unsaved[night] else continue)
+            for edit model in models { model.unsaved[night] = none }
+          }
+        }
+      }
+      :turn_night(i) => {
+        models[i].night = 1 - models[i].night
+        tabs[i].click("Night {models[i].night + 1}")
+      }
+      :reload(i) => {
+        tabs[i].reload()
+        models[i] = ModelTab { night: models[i].night }
+      }
+    }
+
+    for i, model in models {
+      expect west_dots(tabs[i]) == (model.unsaved[model.night] else saved[model.night])
+      expect tabs[i].is_visible(warning) == model.is_warned
+    }
+  }
+
+  for night, rings in saved {
+    tabs[0].visit("/?night={night + 1}")
+    expect west_dots(tabs[0]) == rings
+  }
+}
+
+test "however three tabs take turns, each saves when it can, and none erases what another saved" {
+  set_time_limit(3m)
+  var rng = random.new(each(0..4))
+  expect_to_follow_model(List.filled_by(30, _ => {
+    (tab, kind) = (rng.below(3), rng.below(12))
+    if kind == 0 { return Step.reload(tab) }
+    if kind <= 3 { return Step.turn_night(tab) }
+    Step.dot(tab, rng.below(3), rng.below(2) + 1, kind <= 7)
+  }))
 }
