@@ -36,6 +36,7 @@ It's written in Stet, whose pages are experimental, and it has only been tried i
 - **Undo stays within reach of the panes, and lies over nothing.** In a narrow or very short window, where the notes' Undo is out of view, there's a second one beside the panes until dawn. It has a column to itself, and stays on screen for as long as they do.
 - **A hint crosses out just what its bottle can't hold,** so it rubs out that bottle's crosses on essences that are still possible. Being told of a clash, when no one bottle is to blame, is free.
 - **The labels that are judged are the ones that you were asked about.** If another tab changes that night's game while "Hand in these labels?" is open, the question closes, nothing is handed in, and the page says why. That stays until you dismiss it, try again or leave the night.
+- **A tab that can save does, and never erases what another tab saved.** If a save fails, the page says so and play goes on. Once there's room, the next move or change of setting saves all that the tab hadn't, and the warning goes. There's one limit: if another tab has meanwhile saved a change to the same night, the saved game stands. This tab drops its unsaved moves on that night, even a release, shows the saved game, and goes on from there. The speed and the sound each go by the same rule.
 - **A damaged save is announced, and isn't mended.** All nights are saved as one text. If any of it can't be read, every night starts afresh, and the page says so until you dismiss that, even after a reload. The next move, or dismissing it, moves the old text to "diary.unread" in the browser's storage. A tab that was already open keeps its nights, and has nothing to announce, unless another starts afresh before it next saves.
 - **With reduced motion the drops still run,** since they're the game. But a meeting only ripples, with no flash or sparks, the bubbles are still, and a rehearsal plays just once.
 
@@ -101,6 +102,12 @@ The proofs cover the game's rules, in site/src/rules. They say that an answer is
 
 What the other moves do to the dots of an unreleased pane is only tested: that a dot goes on its ring, that a wipe clears just its pane, and that nothing else, even a release, moves a dot.
 
+**Unsaved moves**
+
+- When a tab's unsaved games are merged with the saved ones, no saved night is lost, and a game that another tab changed stands. Every other night that this tab changed is kept, and the rest are just as they're saved.
+
+When that merge is made, which games it's given, and saving its answer are only tested.
+
 ## What's checked as it runs
 
 Indexes and ranges are guarded wherever the compiler can't rule out a mistake. So is that a clue has a dot, that a rehearsed reading, or a way that's counted in a forecast, names all of its dish's bottles, that an outlook has a way to go by, and that the book has a recipe for the example. A saved game is checked as it's read, for its shape, for a label that's on two bottles, and for an order of release that repeats a pane or has a clean one, but not for whether it was honestly played.
@@ -119,6 +126,7 @@ Indexes and ranges are guarded wherever the compiler can't rule out a mistake. S
 - That Undo leaves the bottle that you hold, and that the dots it brings back are saved and have their outlooks and forecasts.
 - That Undo lies over no ring, dish, forecast or other button, and is in view with the rings. The panes are scrolled through at 48 drawn window sizes.
 - That the game you agree to is the one that you were asked about: the question closes, and nothing is handed in, whichever way another tab changes the game.
+- That a tab saves again once there's room, with its settings, and that the warning goes. Drawn turns of three tabs, with and without room, are compared with a model.
 - That a damaged save is announced, and that each link opens the night that it names.
 - That the cat's answer goes once the dishes or the notes change.
 - That the arrow keys change nothing in a game, and a number picks up its bottle, whichever of the page's controls has the focus. An open dialog or menu keeps the numbers to itself.
@@ -141,6 +149,7 @@ It's in site/src, with each file's tests beside it.
 | paint/ | The drawing on the canvases. |
 | views/ | The markup, and its styles. |
 | session, diary | The state of the night that's being played, what's saved, and the steps for Undo. |
+| keeper | The changes that couldn't be saved, until they can. |
 
 A saved game holds only dots, notes and the order that its panes were released in, and its book and bottles come from the night's number. So a change to how those are invented changes every saved game and shared link. The tests in rules/night.tests are there to catch that. A page from before there were forecasts drops the order from every night when it saves, so those panes no longer earn Foresight.
 

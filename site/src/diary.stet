@@ -3,8 +3,10 @@
 import json { Json }
 import router
 import storage
+import ./keeper { Mergeable, keeper }
 import ./rules/flow { Speed }
 import ./rules/game { Game, Move }
+import ./rules/merge { merged, merged_games }
 import ./rules/undo_steps { UndoSteps }
 
 type NightNumber = Int where 1 <= it < Int.max_value()
@@ -17,11 +19,32 @@ Loss is Json
 data Diary { last_played: Int = 1, games: Map<Int, Game> = Map(), loss: Loss? = none }
 Diary is Json
 
+Diary is Mergeable {
+  fn merged(self, before: Diary, saved: Diary) -> Diary {
+    Diary {
+      last_played: merged(before.last_played, @last_played, saved.last_played),
+      games: merged_games(before.games, @games, saved.games),
+      loss: merged(before.loss, @loss, saved.loss),
+    }
+  }
+}
+
 data Settings { speed: Speed = :normal, is_muted: Bool = false }
 Settings is Json
 
-live diary = storage.slot("diary", Diary {}, on.outside_change: catch_up())
-live settings = storage.slot("settings", Settings {})
+Settings is Mergeable {
+  fn merged(self, before: Settings, saved: Settings) -> Settings {
+    Settings {
+      speed: merged(before.speed, @speed, saved.speed),
+      is_muted: merged(before.is_muted, @is_muted, saved.is_muted),
+    }
+  }
+}
+
+live diary_slot = storage.slot("diary", Diary {}, on.outside_change: catch_up())
+live diary = keeper(@diary_slot, "diary", on.outside_change: catch_up())
+live settings_slot = storage.slot("settings", Settings {})
+live settings = keeper(@settings_slot, "settings")
 
 // This is read once, so that playing in another tab doesn't change the night in this one.
 var resumed_night = @diary.value.last_played
@@ -29,7 +52,7 @@ var resumed_night = @diary.value.last_played
 var steps = UndoSteps()
 
 // A tab that read the diary before it was damaged still has its nights, and will save them again.
-live starts_afresh = @diary.is_unreadable and @diary.found is none
+live starts_afresh = @diary_slot.is_unreadable and @diary_slot.found is none
 
 // The night is in the address, so a link gives a friend the same puzzle.
 pub live night_number = parse_night(router.query("night") else "") else @resumed_night
@@ -72,6 +95,7 @@ pub fn hand_in(agreed: Game) -> Bool { save([:hand_in(agreed)]) == agreed }
 // The moves are made in the newest saved game, so two tabs can't each run the same pane. Returns
 // that game as it was before them.
 fn save(moves: [Move]) -> Game {
+  @settings.save_backlog()
   (number, is_afresh) = (@night_number, @starts_afresh)
   @diary.change(it => {
     if is_afresh and it == Diary {} { it.loss = :announced }
@@ -86,5 +110,11 @@ fn save(moves: [Move]) -> Game {
 
 pub fn dismiss_loss() { @diary.change(it => it.loss = :dismissed) }
 
-pub fn set_speed(chosen: Speed) { @settings.change(it => it.speed = chosen) }
-pub fn toggle_sound() { @settings.change(it => it.is_muted = not it.is_muted) }
+pub fn set_speed(chosen: Speed) { change_settings(it => it.speed = chosen) }
+pub fn toggle_sound() { change_settings(it => it.is_muted = not it.is_muted) }
+
+// The diary and the settings share one warning, so saving either one tries the other too.
+fn change_settings(make_change: pure fn(edit Settings)) {
+  @diary.save_backlog()
+  @settings.change(make_change)
+}

@@ -63,6 +63,50 @@ test "a setting that couldn't be saved goes with the next change, and keeps anot
   expect tab.attribute(if is_by_move { "Slow" } else { "Fast" }, "aria-pressed") == "true"
 }
 
+test "changing a setting saves the moves too" {
+  tab = open_game()
+  dot_unsaved(tab, 0, [1, 5])
+  tab.click(each("Slow", "Sound"))
+  expect not tab.is_visible(warning)
+  tab.reload()
+  expect west_dots(tab) == ["1 5", "", ""]
+}
+
+// The other tab has a browser of its own, so that the test can choose whether its save is heard.
+test "Undo keeps its steps through another night's save, and never goes back past a dropped move" {
+  set_time_limit(2m)
+  night = each(1, 2)
+  (tab, other) = (open_game(), open_game("/?night={night}", browser: "other"))
+  dot_unsaved(tab, 0, [1, 5])
+  dot(other, 0, [3])
+  tab.store(:local, "diary", other.stored(:local, "diary"), is_heard: each(true, false))
+  dot(tab, 1, [2])
+  tab.press("ctrl+z")
+  tab.press("ctrl+z")
+  expect tab.is_disabled("Undo") == (night == 1) and not tab.is_visible(warning)
+  tab.reload()
+  expect west_dots(tab) == [if night == 1 { "3" } else { "1" }, "", ""]
+  tab.visit("/?night={night}")
+  expect west_dots(tab) == ["3", "", ""]
+}
+
+test "unsaved moves outlast a save that's cleared or damaged, even if another tab starts afresh" {
+  set_time_limit(2m)
+  (left, is_replaced) = (each(none, some("damaged")), each(false, true))
+  tab = open_game()
+  dot(tab, 2, [4])
+  dot_unsaved(tab, 0, [1, 5])
+  tab.store(:local, "diary", left)
+  if is_replaced { dot(open_game("/?night=2"), 0, [3]) }
+  dot(tab, 1, [2])
+  expect not tab.is_visible(warning) and tab.stored(:local, "diary.unread") == left
+  expect tab.is_visible("Dismiss") == (is_replaced and left is not none)
+  tab.reload()
+  expect west_dots(tab) == ["1 5", "2", "4"]
+  tab.click("Night 2")
+  expect west_dots(tab) == [if is_replaced { "3" } else { "" }, "", ""]
+}
+
 type Step =
   | dot(tab: Int, dish: Int, number: Int, has_room: Bool)
   | turn_night(tab: Int)
@@ -78,6 +122,7 @@ fn expect_to_follow_model(steps: [Step]) {
   tabs = [open_game("/?night=1"), open_game("/?night=1"), open_game("/?night=1")]
   var models = List.filled(3, ModelTab {})
   var saved: List<Rings> = [["", "", ""], ["", "", ""]]
+  var last_played: Int? = none
   for step in steps {
     match step {
       :dot(i, dish, number, has_room) => {
@@ -93,8 +138,11 @@ fn expect_to_follow_model(steps: [Step]) {
           rings
         }
 
-        models[i].is_warned = not has_room
+        // A tab that's back to just what's saved needs no room.
+        is_saved = models[i].unsaved == [none, none] and last_played == models[i].night
+        models[i].is_warned = not has_room and not is_saved
         if has_room {
+          last_played = models[i].night
           for night in 0..2 {
             saved[night] = copy (models[i].unsaved[night] else continue)
             for edit model in models { model.unsaved[night] = none }
