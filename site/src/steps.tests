@@ -92,3 +92,24 @@ pub fn finish_night(tab: BrowserTab, names: [Str]) {
   tab.click("Hand in labels (8 of 8)")
   tab.click("Hand them in")
 }
+
+// Crosses out a square of the notes, or rubs out its cross.
+pub fn cross(tab: BrowserTab, number: Int, name: Str) {
+  tab.click("Cross out")
+  tab.click(css(".square[aria-label^='Bottle {number} as {name}']"))
+}
+
+// The readings in the open dish or forecast, as in "Ash Dusk".
+pub fn readings(tab: BrowserTab) -> List<Text> { tab.texts(css(".readings tr:has(.row-link)")) }
+
+pub fn pick(tab: BrowserTab, reading: Str) {
+  row = readings(tab).find(reading) else panic("{reading} isn't listed")
+  tab.click(css(".readings tbody tr:nth-child({row + 1} of :has(.row-link)) .row-link"))
+}
+
+// The reading that's shown as picked, which has to be the one that's rehearsed.
+pub fn picked(tab: BrowserTab) -> Text {
+  rehearsed = tab.texts(css(".rehearsal span")).join(" ")
+  expect tab.texts(css(".readings tr:has([aria-current])")) == [rehearsed]
+  rehearsed
+}

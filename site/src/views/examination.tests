@@ -1,5 +1,7 @@
 import test_tabs { css, role }
-import ../steps { dot, dot_west_pane, label, open_game, release, tags }
+import ../steps {
+  cross, dot, dot_west_pane, label, open_game, pick, picked, readings, release, tags,
+}
 
 with test_tabs
 
@@ -74,4 +76,17 @@ test "the readings are summed up for each bottle, whichever list is shown" {
   expect tab.texts(css(".holdings li")) == ["No. 1 is Cinder.", "No. 5 is Dusk or Fable."]
   label(other, 1, "Hush")
   expect tab.texts(css(".holdings li")) == unnarrowed
+}
+
+test "the picked reading outlasts another tab's cross, and is the one that's penciled in" {
+  set_time_limit(2m)
+  (tab, other) = (open_game(), open_game())
+  dot(tab, 0, [1, 5])
+  release(tab, "west")
+  tab.click(css("#dish-0"))
+  pick(tab, "Cinder Dusk")
+  cross(other, 1, "Ash")
+  expect readings(tab).size == 5 and picked(tab) == "Cinder Dusk"
+  tab.click("Pencil in this reading")
+  expect tags(tab) == ["cinder", "", "", "", "dusk", "", "", ""]
 }

@@ -1,6 +1,7 @@
 import test_tabs { BrowserTab, css, wait }
 import ../steps {
-  dot, dot_west_pane, finish_night, inlet, label, open_game, outlooks, release, true_labels,
+  cross, dot, dot_west_pane, finish_night, inlet, label, open_game, outlooks, pick, picked,
+  readings, release, true_labels,
 }
 
 with test_tabs
@@ -8,7 +9,6 @@ with test_tabs
 fn looks(tab: BrowserTab) -> List<Text> { tab.texts(css(".looks label")) }
 fn chosen(tab: BrowserTab) -> List<Text> { tab.texts(css(".looks label:has(:checked) span")) }
 fn choose(tab: BrowserTab, look: Str) { tab.click(css(".looks span", text: look)) }
-fn readings(tab: BrowserTab) -> List<Text> { tab.texts(css(".readings tr:has(.row-link)")) }
 
 // Opens a dish's forecast just to read its looks.
 fn forecast(tab: BrowserTab, numeral: Str) -> List<Text> {
@@ -121,13 +121,13 @@ test "a forecast goes by the dishes that have landed, and closes when another ta
 
 test "an open forecast keeps up with a landing, and keeps its look for as long as that's listed" {
   set_time_limit(2m)
-  (picked, kept) = each(("clear liquid", "clear liquid"), ("red liquid", "blue liquid"))
+  (clicked, kept) = each(("clear liquid", "clear liquid"), ("red liquid", "blue liquid"))
   tab = open_game()
   dot_west_pane(tab)
   dot(tab, 5, [6, 7])
   tab.click("Release the west pane")
   tab.click("Forecast for dish VI")
-  choose(tab, picked)
+  choose(tab, clicked)
   wait(2s)
   expect looks(tab) == looks_of_a_pair
   wait(4s)
@@ -173,4 +173,23 @@ test "an open forecast closes when another tab hands in the labels" {
   tab.click("Forecast for dish I")
   finish_night(other, true_labels)
   expect tab.count(css("dialog")) == 0 and tab.count(css(".forecast")) == 0
+}
+
+test "the watched reading stays while it's listed, and so does the one that takes its place" {
+  set_time_limit(2m)
+  (tab, other) = (open_game(), open_game())
+  dot(tab, 0, [1, 5])
+  tab.click("Forecast for dish I")
+  choose(tab, "red liquid")
+  pick(tab, "Dusk Ash")
+  cross(other, 1, "Ash")
+  expect picked(tab) == "Dusk Ash"
+  is_hidden = each(false, true)
+  if is_hidden { tab.hide() }
+  cross(other, 1, "Dusk")
+  if not is_hidden { expect picked(tab) == "Cinder Dusk" }
+  other.click("Undo")
+  other.click("Undo")
+  if is_hidden { tab.show() }
+  expect readings(tab).size == 6 and picked(tab) == "Cinder Dusk"
 }
