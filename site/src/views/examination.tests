@@ -1,3 +1,4 @@
+import random
 import test_tabs { css, role }
 import ../steps {
   cross, dot, dot_west_pane, label, open_game, pick, picked, readings, release, tags,
@@ -89,4 +90,54 @@ test "the picked reading outlasts another tab's cross, and is the one that's pen
   expect readings(tab).size == 5 and picked(tab) == "Cinder Dusk"
   tab.click("Pencil in this reading")
   expect tags(tab) == ["cinder", "", "", "", "dusk", "", "", ""]
+}
+
+// The squares that are drawn are those of the red pair's readings, so the list shrinks and grows,
+// and is sometimes ruled out altogether. It opens in alphabetical order.
+test "however its list changes, a reading stays picked until it goes, and then the first one does" {
+  set_time_limit(3m)
+  var rng = random.new(each(0..2))
+  is_forecast = each(false, true)
+  (tab, other) = (open_game(), open_game())
+  dot(tab, 0, [1, 5])
+  if is_forecast {
+    tab.click("Forecast for dish I")
+    tab.click(css(".looks span", text: "red liquid"))
+  } else {
+    release(tab, "west")
+    tab.click(css("#dish-0"))
+  }
+
+  var expected = "Ash Dusk"
+  for _ in 0..24 {
+    match rng.below(8) {
+      0 | 1 => {
+        expected = readings(tab)[rng.below(readings(tab).size)]
+        pick(tab, expected)
+      }
+      2 => tab.click(css(".readings th button", showing: "No. 5"))
+      3 | 4 => other.press("ctrl+z")
+      else => cross(other, [1, 5][rng.below(2)], ["Ash", "Cinder", "Dusk", "Fable"][rng.below(4)])
+    }
+
+    listed = readings(tab).sorted()
+    if not listed.has(expected) { expected = listed[0] }
+    expect picked(tab) == expected
+  }
+
+  if is_forecast { return }
+  tab.click("Pencil in this reading")
+  expect "{tags(tab)[0]} {tags(tab)[4]}" == expected.lower_ascii()
+}
+
+test "the focus stays on its reading when the list changes, so Enter picks no other" {
+  set_time_limit(2m)
+  (tab, other) = (open_game(), open_game())
+  dot(tab, 0, [1, 5])
+  release(tab, "west")
+  tab.click(css("#dish-0"))
+  pick(tab, "Cinder Dusk")
+  cross(other, 1, "Ash")
+  tab.press("enter")
+  expect picked(tab) == "Cinder Dusk"
 }

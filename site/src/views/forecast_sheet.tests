@@ -193,3 +193,15 @@ test "the watched reading stays while it's listed, and so does the one that take
   if is_hidden { tab.show() }
   expect readings(tab).size == 6 and picked(tab) == "Cinder Dusk"
 }
+
+test "the watched reading outlasts a change of dots that leaves it listed" {
+  set_time_limit(2m)
+  (tab, other) = (open_game(), open_game())
+  dot(tab, 1, [1, 5])
+  tab.click("Forecast for dish II")
+  choose(tab, "red liquid")
+  pick(tab, "Dusk Ash")
+  other.click(inlet(1, 2))
+  expect tab.texts(css(".readings tr:has([aria-current])")) == ["Dusk Ash"]
+  expect tab.texts(css(".rehearsal span")) == ["Dusk", "Ash", "Dusk"]
+}
