@@ -8,6 +8,7 @@ import ../rules/notes { Labels, Notes }
 import ../rules/panes { numeral }
 import ../session
 import ../words
+import ./choice { choice_of }
 import ./rehearsal { Rehearsal, Story }
 
 data Reading { position: Int, first: Text, second: Text, third: Text, fourth: Text }
@@ -21,9 +22,11 @@ fn row_for(clue: Clue, position: Int, labels: Labels) -> Reading {
   Reading { position, first: names[0], second: names[1], third: names[2], fourth: names[3] }
 }
 
+// A row is known by these, so that the focus stays with its reading as the list changes.
+fn names_of(row: Reading) -> Text { "{row.first} {row.second} {row.third} {row.fourth}" }
+
 // A dish's readings, and the one that's being watched. If the notes leave none, they're set aside.
 pub helper study_of(given: Clue, notes: Notes) {
-  var position = 0
   pub live clue = given
   pub live agreeing = given.readings(session.tonight.book, notes)
 
@@ -33,11 +36,11 @@ pub helper study_of(given: Clue, notes: Notes) {
     @agreeing
   }
 
-  // Another tab may change the notes, and so shorten the list.
-  pub live shown = min(@position, @readings.size - 1)
-  pub live reading = @readings[@shown]
+  live choice = choice_of(@readings)
+  pub live reading = @choice.chosen
+  pub live shown = @readings.find(@reading) else panic("the chosen reading is listed")
 
-  pub fn choose(position: Int) { @position = position }
+  pub fn choose(position: Int) { @choice.choose(@readings[position]) }
 }
 
 pub view Examination(clue: Clue, notes: Notes, on.close) {
@@ -86,7 +89,7 @@ view Readings(clue: Clue, readings: List<Labels>, shown: Int, on.choose: Int) {
   live rows = List.filled_by(readings.size, i => row_for(clue, i, readings[i]))
   live columns =
     List.filled_by(@poured.size, i => data_table.column(field_names[i], "No. {@poured[i] + 1}"))
-  live table = data_table.table(@rows, row => "{row.position}", @columns, is_paged: false)
+  live table = data_table.table(@rows, names_of, @columns, is_paged: false)
 
   <data_table.Table table={@table} label="Readings" class="readings" cards={false}>
     view cell(row, field) {

@@ -29,7 +29,7 @@ pub view ForecastSheet(dish: Dish, on.close) {
     <p class="caveat">"This dish is still dry. Here is how it could land, and looking is free."</p>
     <div class="sheet">
       <Looks chances={@chances} chosen={@chosen} on.choose={@picked = value}/>
-      <IfItLanded key={@clue} clue={@clue}/>
+      <IfItLanded key={@chosen} clue={@clue}/>
     </div>
     <footer><button on.click={on.close()}>"Close"</button></footer>
   </dialog.Dialog>
@@ -60,6 +60,7 @@ view IfItLanded(clue: Clue) {
   live study = study_of(clue, session.current.notes)
 
   <Study
+    key={clue}
     study={@study}
     summary={words.tell_foretold_readings(clue.look, @study.agreeing.size, @study.readings.size)}
   />
