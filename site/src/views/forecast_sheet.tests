@@ -205,3 +205,35 @@ test "the watched reading outlasts a change of dots that leaves it listed" {
   expect tab.texts(css(".readings tr:has([aria-current])")) == ["Dusk Ash"]
   expect tab.texts(css(".rehearsal span")) == ["Dusk", "Ash", "Dusk"]
 }
+
+test "the look that takes the chosen one's place stays through the next landing, clicked or not" {
+  set_time_limit(2m)
+  tab = open_game()
+  tab.click("Slow")
+  dot(tab, 0, [1, 5])
+  dot(tab, 5, [2, 5])
+  dot(tab, 7, [1, 2])
+  tab.click("Release the west pane")
+  wait(3s)
+  tab.click("Release the middle pane")
+  tab.click("Forecast for dish VIII")
+  choose(tab, "clear Star")
+  wait(6s)
+  expect looks(tab)[0] == "clear liquid 2,040" and chosen(tab) == ["clear liquid"]
+  if each(true, false) { choose(tab, "clear liquid") }
+  wait(4s)
+  expect looks(tab)[0] == "red liquid 480" and looks(tab).has("clear liquid 240")
+  expect chosen(tab) == ["clear liquid"]
+}
+
+test "a look that comes back doesn't take the choice from the one that replaced it" {
+  set_time_limit(2m)
+  (tab, other) = (open_game(), open_game())
+  dot(tab, 0, [1, 5])
+  tab.click("Forecast for dish I")
+  choose(tab, "red liquid")
+  other.click(inlet(0, 0))
+  expect looks(tab) == ["clear liquid 40,320"]
+  other.click("Undo")
+  expect looks(tab) == looks_of_a_pair and chosen(tab) == ["clear liquid"]
+}
