@@ -1,3 +1,4 @@
+import random
 import test_tabs { BrowserTab, css, wait }
 import ../steps {
   cross, dot, dot_west_pane, finish_night, inlet, label, open_game, outlooks, pick, picked,
@@ -236,4 +237,37 @@ test "a look that comes back doesn't take the choice from the one that replaced 
   expect looks(tab) == ["clear liquid 40,320"]
   other.click("Undo")
   expect looks(tab) == looks_of_a_pair and chosen(tab) == ["clear liquid"]
+}
+
+// The west pane has landed, so that the top look isn't always the same. The first ring keeps its
+// dot, so that the forecast stays open.
+test "however its list changes, a look stays chosen until it goes, and then the top one does" {
+  set_time_limit(3m)
+  var rng = random.new(each(0..3))
+  (tab, other) = (open_game(), open_game())
+  dot(tab, 0, [1, 5])
+  dot(tab, 1, [2, 5])
+  release(tab, "west")
+  dot(tab, 3, [1])
+  tab.click("Forecast for dish IV")
+
+  var expected = "clear liquid"
+  for _ in 0..24 {
+    match rng.below(6) {
+      0 | 1 => {
+        listed = tab.texts(css(".looks span"))
+        expected = listed[rng.below(listed.size)]
+        choose(tab, expected)
+      }
+      2 => other.press("ctrl+z")
+      else => {
+        other.press("{[1, 2, 3, 5][rng.below(4)]}")
+        other.click(inlet(3, 1 + rng.below(2)))
+      }
+    }
+
+    listed = tab.texts(css(".looks span"))
+    if not listed.has(expected) { expected = listed[0] }
+    expect chosen(tab) == [expected] and tab.has_text(css(".summary"), "landed as {expected},")
+  }
 }
