@@ -26,7 +26,7 @@ It's written in Stet, whose pages are experimental, and it has only been tried i
 - **Animation speed never changes which drops meet.** A cascade is worked out whole, by a function that's given no time or speed, and the animation only reads it.
 - **Only the dishes can be examined** until the labels are handed in. Readings and hints come from the dishes, and never from a look in the bottles.
 - **A pane's outlook says what releasing it could leave.** Until the labels are handed in, each unreleased pane with a dot has one. The ways left to label the shelf are grouped by the dishes that they'd give on that pane, and the line is the first that applies: "Nothing left to learn." if one way is left, "Would tell you nothing." if there's one group, "Sure to settle it." if every group has one way, and otherwise "At worst 1,234 ways left.", with the size of the largest group.
-- **A dish's forecast lists each look that it could have,** with how many of the ways left would give it. The most come first, and ties go alphabetically, ignoring capitals. Each dotted dish of such a pane has one while more than one way is left, and it closes once that's no longer so. The chosen look has the readings that it would have if it landed, which can be watched but not penciled in. If your notes rule it out, they're listed without the notes. It's the top one at first, and stays chosen as the counts change, for as long as it's listed.
+- **A dish's forecast lists each look that it could have,** with how many of the ways left would give it. The most come first, and ties go alphabetically, ignoring capitals. Each dotted dish of such a pane has one while more than one way is left, and it closes once that's no longer so. The chosen look has the readings that it would have if it landed, which can be watched but not penciled in. If your notes rule it out, they're listed without the notes. It's the top one at first, and whenever the chosen one goes. A look stays chosen for as long as it's listed, whether or not it was clicked, and even if the old one comes back.
 - **Outlooks and forecasts are never wrong, give nothing away, and are free.** They go by the dishes that have landed and that pane's own dots, and not by your notes, other panes' dots or drops that are still running. The counts add up to the ways left, the dish that lands has one of the looks, and a pane never leaves more ways than its outlook allowed. Looking isn't a hint or a step for Undo, and saves nothing.
 - **The picked reading stays picked for as long as it's listed,** in a dish or a forecast, and it's the one that's penciled in. It's the first one at the start, and whenever the picked one goes, however the list has been sorted. That one then stays in the same way, even if the old one comes back. Another look in a forecast starts at its own first reading.
 - **Every list of readings is summed up,** by the essences that each bottle has in it, alphabetically.
@@ -121,7 +121,7 @@ Indexes and ranges are guarded wherever the compiler can't rule out a mistake. S
 - That three panes are enough. A simple planner is certain of every label on each of the first 40 nights.
 - Which panes have landed, and that the seals go by the right count of ways and the right pane.
 - Which panes have an outlook and which dishes a forecast, that they keep up with dots, landings and other tabs, that a forecast closes, and that looking saves nothing.
-- That the picked reading stays picked while it's listed, and is the one that's rehearsed and penciled in, through drawn changes from another tab.
+- That a reading or a look stays chosen while it's listed, through drawn changes from another tab, and that the picked reading is the one that's rehearsed and penciled in.
 - That games from before there were forecasts open as they were, with their seals and rank.
 - Which bottle a hint is about, whether it's called a mistake, and that the page counts each hint that it tells.
 - That each action is one step for Undo, when the steps are forgotten, and its buttons and keys. Drawn actions in two tabs are compared with a list of all that the dots and notes have been.

@@ -6,30 +6,23 @@ import ../rules/forecast { Chance, chances_of }
 import ../rules/panes { Dish, numeral }
 import ../session
 import ../words
+import ./choice { choice_of }
 import ./examination { Study, study_of }
 
 pub view ForecastSheet(dish: Dish, on.close) {
   live dots = session.current.dots[dish]
   live chances =
     words.in_listed_order(chances_of(session.tonight.book, dish, @dots, session.solutions))
-  var picked = @chances[0].look
-
-  // A landing, or another tab's dot, may take the look that was picked off the list.
-  live chosen = if @chances.any(chance => chance.look == @picked) {
-    @picked
-  } else {
-    @chances[0].look
-  }
-
-  live clue = Clue { dish, dots: @dots, look: @chosen }
+  live look = choice_of(@chances.map(chance => chance.look))
+  live clue = Clue { dish, dots: @dots, look: @look.chosen }
   live title = "Forecast for dish {numeral(dish)}"
 
   <dialog.Dialog class="paper light foretold" aria-label={@title} on.close={on.close()}>
     <h2>{@title}</h2>
     <p class="caveat">"This dish is still dry. Here is how it could land, and looking is free."</p>
     <div class="sheet">
-      <Looks chances={@chances} chosen={@chosen} on.choose={@picked = value}/>
-      <IfItLanded key={@chosen} clue={@clue}/>
+      <Looks chances={@chances} chosen={@look.chosen} on.choose={@look.choose(value)}/>
+      <IfItLanded key={@look.chosen} clue={@clue}/>
     </div>
     <footer><button on.click={on.close()}>"Close"</button></footer>
   </dialog.Dialog>
