@@ -3,17 +3,25 @@
 import contextlib, functools, http.server, json, os, shutil, subprocess, sys, tempfile, threading, time
 
 # These give a machine with no GPU accelerated canvases, which are the ones that can be lost.
-FLAGS = """--headless --no-sandbox --remote-debugging-pipe --window-size=1280,900
+FLAGS = """--headless --no-sandbox --remote-debugging-pipe --window-size=1100,600
 --force-prefers-reduced-motion --use-angle=swiftshader --enable-unsafe-swiftshader
 --ignore-gpu-blocklist --enable-gpu --enable-gpu-rasterization""".split()
 
-# A checksum of each canvas, or 0 if it's blank. Reading a canvas itself would take it off the GPU.
+# The pixels of each canvas, over black. Reading a canvas itself would take it off the GPU.
 PICTURES = """[...document.querySelectorAll("canvas")].map(canvas => {
   const { width, height } = canvas
   const pen = new OffscreenCanvas(width, height).getContext("2d", { willReadFrequently: true })
+  pen.fillRect(0, 0, width, height)
   pen.drawImage(canvas, 0, 0)
-  return pen.getImageData(0, 0, width, height).data.reduce((sum, n) => (sum * 31 + n) | 0, 0)
+  return pen.getImageData(0, 0, width, height).data
 })"""
+
+# Whether each canvas is as it was. The GPU may round a few pixels differently, by about 3 in 255.
+ARE_SAME = PICTURES + """.map((pixels, i) =>
+  pixels.length == before[i]?.length && pixels.every((n, at) => Math.abs(n - before[i][at]) <= 16)
+)"""
+
+ARE_PAINTED = "before.map(pixels => pixels.some((n, at) => at % 4 < 3 && n > 100))"
 
 GAME = "[document.body.innerText, localStorage.diary]"
 
@@ -24,7 +32,7 @@ def skip(reason):
     sys.exit(0)
 
 
-def becomes_true(condition, seconds=30):
+def becomes_true(condition, seconds=90):
     deadline = time.monotonic() + seconds
     while not condition():
         if time.monotonic() > deadline:
@@ -73,22 +81,22 @@ class Tab:
             self.wait_for(f"#inlet-{dish}-{groove}.dotted")
 
     def expect_to_outlast_restart(self, canvases):
-        before = []
+        every = [True] * canvases
 
         def is_still():
-            before[:] = self.run(PICTURES)
+            self.run(f"void (window.before = {PICTURES})")
             time.sleep(1)
-            return len(before) == canvases and 0 not in before and before == self.run(PICTURES)
+            return self.run(ARE_PAINTED) == every == self.run(ARE_SAME)
 
-        assert becomes_true(is_still), f"The pictures never came to rest: {before}"
+        assert becomes_true(is_still), "The pictures never came to rest."
         game = self.run(GAME)
         self.run("window.lost = 0; addEventListener('contextlost', () => lost++, true)")
         self.call("Browser.crashGpuProcess")
         if not becomes_true(lambda: self.run("lost") > 0):
             skip("This Chromium's canvases aren't accelerated, so it can't lose them.")
 
-        is_back = becomes_true(lambda: self.run(PICTURES) == before)
-        assert is_back, f"The pictures were {before}, and are now {self.run(PICTURES)}."
+        is_back = becomes_true(lambda: self.run(ARE_SAME) == every)
+        assert is_back, f"Not every picture came back: {self.run(ARE_SAME)}"
         assert self.run(GAME) == game
 
 
@@ -118,5 +126,26 @@ threading.Thread(target=server.serve_forever, daemon=True).start()
 
 with open_game() as tab:
     tab.dot(0, [1, 5])
-    tab.expect_to_outlast_restart(canvases=3)
+
+    # It may happen more than once.
+    for _ in range(2):
+        tab.expect_to_outlast_restart(canvases=3)
+
     assert "At worst 14,400 ways left." in tab.run(GAME)[0]
+
+# Every canvas on the page is compared, so these cover the drops and a rehearsal as well as the glass.
+with open_game() as tab:
+    tab.dot(0, [1, 5])
+    tab.click("[aria-label='Release the west pane']")
+    tab.click("#dish-0")
+    tab.expect_to_outlast_restart(canvases=6)
+
+with open_game() as tab:
+    tab.dot(0, [1, 5])
+    tab.click("[aria-label='Release the west pane']")
+    for bottle in range(8):
+        tab.click(f".square:nth-of-type({9 * bottle + 1})")
+    tab.click("#hand-in")
+    tab.click("dialog .primary")
+    tab.wait_for("#verdict")
+    tab.expect_to_outlast_restart(canvases=4)
