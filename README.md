@@ -15,6 +15,7 @@ It's written in Stet, whose pages are experimental, and it has only been tried i
 
     stet run --watch    # serves the page
     stet test           # needs Node 22.15 or later, and Chromium
+    stet test --scripts # also restarts Chromium's graphics, and needs Python 3.10 or later
     stet prove
     stet release        # writes the site to site/dist
 
@@ -39,6 +40,7 @@ It's written in Stet, whose pages are experimental, and it has only been tried i
 - **The labels that are judged are the ones that you were asked about.** If another tab changes that night's game while "Hand in these labels?" is open, the question closes, nothing is handed in, and the page says why. That stays until you dismiss it, try again or leave the night.
 - **A tab that can save does, and never erases what another tab saved.** If a save fails, the page says so and play goes on. Once there's room, the next move or change of setting saves all that the tab hadn't, and the warning goes. There's one limit: if another tab has meanwhile saved a change to the same night, the saved game stands. This tab drops its unsaved moves on that night, even a release, shows the saved game, and goes on from there. The speed and the sound each go by the same rule.
 - **A damaged save is announced, and isn't mended.** All nights are saved as one text. If any of it can't be read, every night starts afresh, and the page says so until you dismiss that, even after a reload. The next move, or dismissing it, moves the old text to "diary.unread" in the browser's storage. A tab that was already open keeps its nights, and has nothing to announce, unless another starts afresh before it next saves.
+- **If the browser restarts its graphics, the pictures are drawn again** as soon as it gives them back, and nothing in the game changes.
 - **With reduced motion the drops still run,** since they're the game. But a meeting only ripples, with no flash or sparks, the bubbles are still, and a rehearsal plays just once.
 
 Three panes that are poorly planned can leave you guessing. The page says how many labelings are left, and only the true one counts as right.
@@ -130,6 +132,7 @@ Indexes and ranges are guarded wherever the compiler can't rule out a mistake. S
 - That the game you agree to is the one that you were asked about: the question closes, and nothing is handed in, whichever way another tab changes the game.
 - That a tab saves again once there's room, with its settings, and that the warning goes. Drawn turns of three tabs, with and without room, are compared with a model.
 - That a damaged save is announced, and that each link opens the night that it names.
+- That every picture comes back after the browser restarts its graphics. A script crashes Chromium's, by night, with a rehearsal open, and at dawn.
 - That the cat's answer goes once the dishes or the notes change.
 - That the arrow keys change nothing in a game, and a number picks up its bottle, whichever of the page's controls has the focus. An open dialog or menu keeps the numbers to itself.
 - The order of the readings, of the looks and of the essences that sum up a bottle, the count of right labels, and the rank.

@@ -25,8 +25,13 @@ pub view Picture(glass: Glass, glimpses: List<Glimpse>) {
   </div>
 }
 
-// The glass is slow to paint, so that's only done when its size changes.
+// The glass is slow to paint, so that's only done when its size changes, or the browser gives the
+// canvas back blank after restarting its graphics.
 fn keep_painted(canvas: HTMLCanvasElement, take glass: Glass) {
-  ResizeObserver(_ => if prepare(canvas, glass.width) is some(pen) { paint_glass(pen, glass) })
-    .observe(canvas)
+  ResizeObserver(_ => repaint(canvas, glass)).observe(canvas)
+  canvas.on_contextrestored(_ => repaint(canvas, glass))
+}
+
+fn repaint(canvas: HTMLCanvasElement, glass: Glass) {
+  if prepare(canvas, glass.width) is some(pen) { paint_glass(pen, glass) }
 }
