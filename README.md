@@ -38,7 +38,7 @@ It's written in Stet, whose pages are experimental, and it has only been tried i
 - **Undo stays within reach of the panes, and lies over nothing.** In a narrow or very short window, where the notes' Undo is out of view, there's a second one beside the panes until dawn. It has a column to itself, and stays on screen for as long as they do.
 - **A hint crosses out just what its bottle can't hold,** so it rubs out that bottle's crosses on essences that are still possible. Being told of a clash, when no one bottle is to blame, is free.
 - **The labels that are judged are the ones that you were asked about.** If another tab changes that night's game while "Hand in these labels?" is open, the question closes, nothing is handed in, and the page says why. That stays until you dismiss it, try again or leave the night.
-- **A tab that can save does, and never erases what another tab saved.** If a save fails, the page says so and play goes on. Once there's room, the next move or change of setting saves all that the tab hadn't, and the warning goes. There's one limit: if another tab has meanwhile saved a change to the same night, the saved game stands. This tab drops its unsaved moves on that night, even a release, shows the saved game, and goes on from there. The speed and the sound each go by the same rule.
+- **A tab that can save does, and never erases what another tab saved.** If a save fails, the page says so and play goes on. Once there's room, the next move or change of setting saves all that the tab hadn't, and the warning goes. But if another tab has meanwhile saved a change to the same night, the saved game stands. This tab drops its unsaved moves on that night, even a release, shows the saved game, and goes on from there. The speed and the sound each go by the same rule.
 - **A damaged save is announced, and isn't mended.** All nights are saved as one text. If any of it can't be read, every night starts afresh, and the page says so until you dismiss that, even after a reload. The next move, or dismissing it, moves the old text to "diary.unread" in the browser's storage. A tab that was already open keeps its nights, and has nothing to announce, unless another starts afresh before it next saves.
 - **If the browser restarts its graphics, the pictures are drawn again** as soon as it gives them back, and nothing in the game changes.
 - **With reduced motion the drops still run,** since they're the game. But a meeting only ripples, with no flash or sparks, the bubbles are still, and a rehearsal plays just once.
@@ -140,7 +140,7 @@ Indexes and ranges are guarded wherever the compiler can't rule out a mistake. S
 
 Tests also compare the search with trying every labeling, outlooks and forecasts with running every way's cascades, the check for twins with really trading two names, and Undo with replaying the game without the action.
 
-How quick dotting is was measured by hand, and no test checks it. With all 27 rings dotted and nothing released, a dot or its Undo takes about 20 ms in Chromium on a desktop processor, and opening the largest forecast about 130 ms. Passing over 10,000 steps on a released pane takes about 30 ms.
+How quick dotting is was measured by hand, and no test checks it. With all 27 rings dotted and nothing released, a dot or its Undo takes about 20 ms in Chromium on a desktop processor, and opening the largest forecast about 130 ms. Passing over 10,000 steps on a released pane takes about 30 ms. With 2,000 nights saved a dot takes about 25 ms, or 60 ms while saving fails.
 
 The tests hear which notes are struck, but not what the browser makes of them.
 
@@ -157,6 +157,8 @@ It's in site/src, with each file's tests beside it.
 | keeper | The changes that couldn't be saved, until they can. |
 
 A saved game holds only dots, notes and the order that its panes were released in, and its book and bottles come from the night's number. So a change to how those are invented changes every saved game and shared link. The tests in rules/night.tests are there to catch that. A page from before there were forecasts drops the order from every night when it saves, so those panes no longer earn Foresight.
+
+A browser has no lock on its storage, so if two tabs save within a few milliseconds, one's move may be lost. A tab that has stayed open since before a new version doesn't save if that would erase something which only the new one knows of. It shows the warning until it's reloaded.
 
 The compiler keeps the shelf from all code outside rules/, and the page learns of it through the three functions in rules/sight.stet. The proof that shelves can't be told apart covers those three. It wouldn't see a fourth, or a new method of `Glimpse`.
 

@@ -41,6 +41,8 @@ Settings is Mergeable {
   }
 }
 
+// Every change goes through a keeper. The slots are named here, where their saved types are
+// checked.
 live diary_slot = storage.slot("diary", Diary {}, on.outside_change: catch_up())
 live diary = keeper(@diary_slot, "diary", on.outside_change: catch_up())
 live settings_slot = storage.slot("settings", Settings {})
