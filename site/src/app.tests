@@ -1,5 +1,8 @@
 import test_tabs { BrowserTab, css, open_tab, wait }
-import ./steps { dot, dot_west_pane, finish_night, inlet, label_all, open_game, release }
+import ./steps {
+  cat_says, readings, dot, dot_west_pane, finish_night, inlet, label_all, open_game, outlooks,
+  release,
+}
 
 with test_tabs
 
@@ -9,6 +12,44 @@ test "there are three panes, with a night sky behind them" {
   expect tab.count(css(".pane")) == 3
   sky = tab.color_at(css(".pane-west canvas.glass"), 40.0, 12.0)
   expect sky.a == 255 and sky.r < sky.b < 100
+}
+
+test "the night that README.md walks through goes as it says, and can be examined at dawn" {
+  set_time_limit(2m)
+  tab = open_game()
+  dot(tab, 0, [1, 5])
+  dot(tab, 1, [1, 2, 4])
+  dot(tab, 2, [8, 1, 6, 3])
+  expect outlooks(tab) == ["At worst 142 ways left.", "", ""]
+  expect cat_says(tab).starts_with("Drops react where their grooves join.")
+  tab.click("Release the west pane")
+  expect cat_says(tab).starts_with("There they go.")
+  wait(6s)
+  expect tab.texts(css(".dishes b")) == ["red liquid", "green liquid", "fizzing red Pearl"]
+  expect tab.is_visible("2 ways to label the shelf are left.")
+
+  dot(tab, 5, [6, 7])
+  expect outlooks(tab) == ["", "Sure to settle it.", ""]
+  release(tab, "middle")
+  expect tab.texts(css("#dish-5 b")) == ["blue liquid"]
+  expect cat_says(tab)
+    == "The dishes now settle every label. Examine the one with the fewest readings, and work outward."
+  label_all(tab, ["Ash", "Fable", "Gloam", "Echo", "Dusk", "Brine", "Cinder", "Hush"])
+  tab.click("Hand in labels (8 of 8)")
+  expect tab.is_visible("8 of 8 right: Grand Alchemist")
+
+  tab.click(css("#dish-0"))
+  expect readings(tab) == ["Ash Dusk"] and tab.texts(css("dialog footer button")) == ["Close"]
+}
+
+test "the held bottle and the pencil outlast a change of night, but not a reload" {
+  tab = open_game()
+  tab.press("6")
+  tab.click("Cross out")
+  tab.click("Night 2")
+  expect ["Bottle 6", "Cross out"].all(name => tab.attribute(name, "aria-pressed") == "true")
+  tab.reload()
+  expect ["Bottle 1", "Label"].all(name => tab.attribute(name, "aria-pressed") == "true")
 }
 
 test "a phone has no sideways scrolling but the window's, and can play the last pane" {

@@ -59,6 +59,8 @@ pub fn hue(color: TestColor) -> Str {
   }
 }
 
+pub fn cat_says(tab: BrowserTab) -> Text { tab.texts(css(".speech [role=status]")).join("") }
+
 pub fn tag(number: Int) -> Text { css("#tag-{number - 1}") }
 
 pub fn tags(tab: BrowserTab) -> List<Text> {

@@ -63,6 +63,27 @@ test "a setting that couldn't be saved goes with the next change, and keeps anot
   expect tab.attribute(if is_by_move { "Slow" } else { "Fast" }, "aria-pressed") == "true"
 }
 
+test "an unsaved speed gives way to another tab's, and the unsaved sound goes with the next move" {
+  set_time_limit(2m)
+  (tab, other) = (open_game(), open_game())
+  tab.set_storage_full(true)
+  tab.click("Fast")
+  tab.click("Sound")
+  expect tab.is_visible(warning)
+  tab.set_storage_full(false)
+  other.click("Slow")
+  expect is_slow_and_silent(tab) and tab.is_visible(warning)
+  dot(tab, 0, [1])
+  expect not tab.is_visible(warning) and is_slow_and_silent(tab) and is_slow_and_silent(other)
+  tab.reload()
+  expect is_slow_and_silent(tab)
+}
+
+fn is_slow_and_silent(tab: BrowserTab) -> Bool {
+  tab.attribute("Slow", "aria-pressed") == "true"
+    and tab.attribute("Sound", "aria-pressed") == "false"
+}
+
 test "changing a setting saves the moves too" {
   tab = open_game()
   dot_unsaved(tab, 0, [1, 5])

@@ -24,3 +24,17 @@ test "pointing at a name picks out all of its reactions" {
   tab.hover(css("h1"))
   expect tab.count(css(".lit")) == 0
 }
+
+test "pointing at a square of the notes, or giving it the focus, picks out its essence's reactions" {
+  gloam_pairs: List<Text> = [
+    "Gloam + Quartz", "Ash + Gloam", "Brine + Gloam", "Dusk + Gloam", "Fable + Gloam",
+    "Echo + Gloam", "Gloam + Hush",
+  ]
+  tab = open_game()
+  tab.hover("Bottle 3 as Gloam: blank")
+  expect tab.texts(css(".lit")) == gloam_pairs
+  tab.hover(css("h1"))
+  expect tab.count(css(".lit")) == 0
+  tab.focus("Bottle 3 as Gloam: blank")
+  expect tab.texts(css(".lit")) == gloam_pairs
+}

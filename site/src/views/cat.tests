@@ -1,5 +1,5 @@
 import test_tabs { css, wait }
-import ../steps { dot, label, label_all, open_game, release, tags, true_labels }
+import ../steps { cat_says, marks, dot, label, label_all, open_game, release, tags, true_labels }
 
 with test_tabs
 
@@ -29,6 +29,19 @@ test "a hint corrects a wrong label, and goes away once the notes change" {
   expect tags(tab)[4] == "" and tab.count(css(".crossed")) == 4
   label(tab, 5, "Dusk")
   expect tab.has_text(speech, "Click a dish")
+}
+
+test "a hint's marks outlast a visit to another night, and the cat's words don't" {
+  tab = open_game()
+  dot(tab, 0, [1, 5])
+  release(tab, "west")
+  tab.click("Ask for a hint")
+  expect cat_says(tab)
+    == "Mrrp. Going by the dishes, bottle 1 can only be Ash, Cinder, Dusk or Fable. I’ve marked it for you."
+  tab.click("Night 2")
+  tab.click("Night 1")
+  expect marks(tab) == ["Brine", "Echo", "Gloam", "Hush"].map(name => "1 as {name}: crossed")
+  expect cat_says(tab).starts_with("Click a dish to see what could have made it.")
 }
 
 test "a hint labels a bottle that's certain" {

@@ -72,6 +72,21 @@ test "a hint still costs its seal once it's been rubbed out, in a tab that never
   expect seals(tab) == ["Truth", "Proof", "Thrift", "Foresight"]
 }
 
+test "the labels can't be handed in while drops run" {
+  set_time_limit(2m)
+  tab = open_game()
+  label_all(tab, true_labels)
+  tab.click("Slow")
+  dot(tab, 0, [1, 5])
+  expect tab.is_enabled("Hand in labels (8 of 8)")
+  tab.click("Release the west pane")
+  expect tab.is_disabled("Hand in labels (8 of 8)")
+  wait(7s)
+  expect tab.is_disabled("Hand in labels (8 of 8)")
+  wait(2s)
+  expect tab.is_enabled("Hand in labels (8 of 8)")
+}
+
 test "a guess is questioned first, and a lucky one earns neither Proof nor Thrift" {
   tab = open_game()
   label_all(tab, true_labels[..7])

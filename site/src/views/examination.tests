@@ -51,6 +51,34 @@ test "a long cascade is told in the order that its drops meet" {
     == ["Gloam and Brine make Pearl.", "Pearl and Ash fizz.", "Pearl and Hush turn red."]
 }
 
+test "a bottle that's dotted twice has one column, and two drops in the rehearsal" {
+  tab = open_game()
+  dot(tab, 2, [3, 6, 3, 8])
+  release(tab, "west")
+  expect tab.texts(css("#dish-2 b, #dish-2 small")) == ["clear Star", "14 readings"]
+  tab.click(css("#dish-2"))
+  expect tab.texts(css(".readings thead th")) == ["No. 3", "No. 6", "No. 8"]
+  expect tab.texts(css(".readings tr:has([aria-current])")) == ["Brine Cinder Gloam"]
+  expect tab.texts(css(".rehearsal span")) == ["Brine", "Cinder", "Brine", "Gloam"]
+  expect tab.texts(css(".story li")) == [
+    "Gloam and Brine make Pearl.",
+    "Pearl and Cinder make Quartz.",
+    "Quartz and Brine make Star.",
+  ]
+}
+
+test "a dish that's examined again starts at its first reading" {
+  tab = open_game()
+  dot(tab, 0, [1, 5])
+  release(tab, "west")
+  tab.click(css("#dish-0"))
+  pick(tab, "Fable Cinder")
+  expect picked(tab) == "Fable Cinder"
+  tab.click("Close")
+  tab.click(css("#dish-0"))
+  expect picked(tab) == "Ash Dusk"
+}
+
 test "a dish where nothing happened is a clue too" {
   tab = open_game()
   dot(tab, 0, [1, 4])
