@@ -3,7 +3,7 @@
 import json { Json }
 import router
 import storage
-import ./keeper { Mergeable, keeper }
+import ./saving/keeper { Mergeable, keeper }
 import ./rules/flow { Speed }
 import ./rules/game { Game, Move }
 import ./rules/merge { merged, merged_games }
@@ -97,7 +97,7 @@ pub fn hand_in(agreed: Game) -> Bool { save([:hand_in(agreed)]) == agreed }
 // The moves are made in the newest saved game, so two tabs can't each run the same pane. Returns
 // that game as it was before them.
 fn save(moves: [Move]) -> Game {
-  @settings.save_backlog()
+  @settings.retry()
   (number, is_afresh) = (@night_number, @starts_afresh)
   @diary.change(it => {
     if is_afresh and it == Diary {} { it.loss = :announced }
@@ -117,6 +117,6 @@ pub fn toggle_sound() { change_settings(it => it.is_muted = not it.is_muted) }
 
 // The diary and the settings share one warning, so saving either one tries the other too.
 fn change_settings(make_change: pure fn(edit Settings)) {
-  @diary.save_backlog()
+  @diary.retry()
   @settings.change(make_change)
 }
