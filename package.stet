@@ -7,4 +7,8 @@ limits site
   // A view could otherwise learn what's in the bottles by asking about a game that it made up.
   only site/src/session may use site/src/rules/sight.stet
 
+  // Anything else could otherwise make a move that Undo never hears of.
+  only site/src/moves may use site/src/saving/diary.change_game
+  only site/src/saving/ may use site/src/saving/slots.stet
+
 ui site/

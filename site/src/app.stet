@@ -1,8 +1,10 @@
 import widgets/dialog
 import widgets/shortcuts
+import ./address
 import ./chimes
-import ./diary
+import ./moves
 import ./rules/night { Bottle, bottles }
+import ./saving/loss
 import ./session
 import ./views/book_page { BookPage }
 import ./views/casement { Casement }
@@ -30,7 +32,7 @@ const commands =
 fn run(shortcut: Shortcut) {
   match shortcut {
     :pick_up(bottle) => session.pick_up(bottle)
-    :undo => if Window.find("dialog, [role=menu]", "role").is_empty() { diary.undo() }
+    :undo => if Window.find("dialog, [role=menu]", "role").is_empty() { moves.undo() }
   }
 }
 
@@ -42,13 +44,13 @@ view Page() {
     on.keydown={if @listener.press(event, commands) is some(shortcut) { run(shortcut) }}
   >
     <Masthead/>
-    if diary.shows_loss {
+    if loss.is_shown {
       <Notice
         text="Your saved nights couldn't be read, so they start afresh."
-        on.dismiss={diary.dismiss_loss()}
+        on.dismiss={loss.dismiss()}
       />
     }
-    <main key={diary.night_number}>
+    <main key={address.night_number}>
       <div class="bench">
         <Shelf/>
         <Casement/>

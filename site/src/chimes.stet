@@ -1,6 +1,6 @@
 // The sounds of the glass. None depends on what's in a drop, so they give nothing away.
 import browser
-import ./diary
+import ./saving/settings
 
 // These are the semitones of a pentatonic scale, whose notes sound well in any order.
 const scale = [0, 2, 4, 7, 9, 12, 14, 16]
@@ -21,7 +21,7 @@ var audio: AudioContext? = none
 
 // Rings these steps of the scale, one just after another.
 pub fn ring(steps: [Int]) {
-  if diary.is_muted { return }
+  if settings.is_muted { return }
   for i, step in steps {
     Speaker.strike(523.25 * 2.0.pow(F64(scale[step]) / 12.0), 0.09 * F64(i))
   }

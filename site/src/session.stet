@@ -1,6 +1,7 @@
 // The night that's being played.
+import ./address
 import ./chimes
-import ./diary
+import ./moves
 import ./rules/channel { Groove }
 import ./rules/clues { Clue }
 import ./rules/flow { Flow, Glimpse }
@@ -10,6 +11,7 @@ import ./rules/night { Bottle, Night, bottles }
 import ./rules/notes { Labels }
 import ./rules/panes { Dish, Pane }
 import ./rules/sight
+import ./saving/settings
 import ./words
 
 // A night's number decides both its book and its bottles. This lets a test shuffle just the
@@ -24,8 +26,8 @@ pub Nobody is Meddler {
   fn shuffle_seed(self) -> Int? { none }
 }
 
-pub live tonight = Night(diary.night_number, shuffle_seed: Meddler.shuffle_seed())
-pub live current = diary.current
+pub live tonight = Night(address.night_number, shuffle_seed: Meddler.shuffle_seed())
+pub live current = moves.current
 
 // The bottle that the next dot comes from.
 pub var held: Bottle = 0
@@ -47,7 +49,7 @@ pub live is_running = @flows.any(flow => not flow.has_landed())
 var answer: (Text, Game, List<Clue>)? = none
 
 task leave_old_night {
-  restart on diary.night_number
+  restart on address.night_number
 
   @flows = [Flow.finished(); 3]
   @answer = none
@@ -68,7 +70,7 @@ task run_drops {
 // The notes fall as the drops do.
 fn advance(edit flow: Flow, ms: Size) {
   leg_before = flow.leg()
-  flow.advance(ms, diary.speed)
+  flow.advance(ms, settings.speed)
   if flow.leg() == leg_before or flow.is_finished() { return }
   if flow.has_landed() { chimes.ring([0, 3, 5]) } else { chimes.ring([5 - flow.leg()]) }
 }
@@ -87,10 +89,10 @@ pub fn release(pane: Pane) {
   play(:release(pane))
 }
 
-pub fn play(move: Move) { diary.play([move]) }
+pub fn play(move: Move) { moves.play([move]) }
 
 pub fn pencil_in(labels: Labels) {
-  diary.play(bottles.filter_map(bottle => Move.mark(bottle, try labels[bottle], :labeled)))
+  moves.play(bottles.filter_map(bottle => Move.mark(bottle, try labels[bottle], :labeled)))
 }
 
 pub fn ask_cat() {

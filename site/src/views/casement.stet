@@ -1,5 +1,5 @@
 // The window, with its three panes.
-import ../diary
+import ../moves
 import ../paint/glass { Glass }
 import ../paint/layout { course_of, dot_y, groove_spacing, pane_height, pane_width }
 import ../rules/forecast { plan_for }
@@ -16,7 +16,7 @@ pub view Casement() {
     </div>
     if not session.current.is_over {
       <div class="near-undo">
-        <button disabled={not diary.can_undo} on.click={diary.undo()}>"Undo"</button>
+        <button disabled={not moves.can_undo} on.click={moves.undo()}>"Undo"</button>
       </div>
     }
   </div>

@@ -1,7 +1,8 @@
 // Handing in the labels, and what the master makes of them.
 import icons { Icon }
 import widgets/dialog
-import ../diary
+import ../address
+import ../moves
 import ../rules/night { Shelf, bottle_count }
 import ../rules/verdict { Seal, count_right, rank, seals_earned, was_foreseen }
 import ../session
@@ -34,7 +35,7 @@ action hand_in() {
     }
   }
 
-  if diary.hand_in(agreed) {
+  if moves.hand_in(agreed) {
     session.replay()
     Window.focus("verdict")
   } else {
@@ -52,7 +53,7 @@ task withdraw_question {
 }
 
 task leave_old_night {
-  restart on diary.night_number
+  restart on address.night_number
 
   hand_in.stop()
   @was_overtaken = false
@@ -88,7 +89,7 @@ pub view Verdict(shelf: Shelf) {
     <div class="row">
       <h2 id="verdict" tabindex="-1">"{@right} of {bottle_count} right: {rank(@seals.size)}"</h2>
       <button class="small" on.click={session.replay()}>"Watch again"</button>
-      if diary.next_night is some(next) {
+      if address.next_night is some(next) {
         <a class="button primary small" href="?night={next}">"Next night"</a>
       }
     </div>

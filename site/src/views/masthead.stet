@@ -1,7 +1,8 @@
 // The title, and the controls that aren't part of the puzzle.
 import icons { Icon }
-import ../diary
+import ../address
 import ../rules/flow { Speed }
+import ../saving/settings
 import ./instructions { Instructions }
 
 pub view Masthead() {
@@ -12,7 +13,11 @@ pub view Masthead() {
     <Nights/>
     <div class="segmented" role="group" aria-label="Speed of the drops">
       for speed in Speed.all {
-        <button class="small" aria-pressed={diary.speed == speed} on.click={diary.set_speed(speed)}>
+        <button
+          class="small"
+          aria-pressed={settings.speed == speed}
+          on.click={settings.set_speed(speed)}
+        >
           {speed.title}
         </button>
       }
@@ -20,10 +25,10 @@ pub view Masthead() {
     <button
       class="ghost icon small"
       aria-label="Sound"
-      aria-pressed={not diary.is_muted}
-      on.click={diary.toggle_sound()}
+      aria-pressed={not settings.is_muted}
+      on.click={settings.toggle_sound()}
     >
-      <Icon name={if diary.is_muted { icons.volume_x } else { icons.volume_2 }}/>
+      <Icon name={if settings.is_muted { icons.volume_x } else { icons.volume_2 }}/>
     </button>
     <button class="small" on.click={@shows_instructions = true}>
       <Icon name={icons.book_open}/>"How to play"
@@ -33,7 +38,7 @@ pub view Masthead() {
 }
 
 view Nights() {
-  live number = diary.night_number
+  live number = address.night_number
 
   <nav aria-label="Nights">
     if @number > 1 {
@@ -46,7 +51,7 @@ view Nights() {
       </a>
     }
     <b>"Night {@number}"</b>
-    if diary.next_night is some(next) {
+    if address.next_night is some(next) {
       <a class="button ghost icon small" href="?night={next}" aria-label="Night {next}">
         <Icon name={icons.chevron_right}/>
       </a>

@@ -1,6 +1,6 @@
 // The apprentice's notes: a grid of bottles against essences.
 import icons { Icon }
-import ../diary
+import ../moves
 import ../rules/night { Bottle, bottles }
 import ../rules/notes { Mark }
 import ../rules/substance { Essence, essences }
@@ -30,7 +30,7 @@ pub view Notebook() {
       >
         "Peel labels"
       </button>
-      <button class="ghost small" disabled={not diary.can_undo} on.click={diary.undo()}>
+      <button class="ghost small" disabled={not moves.can_undo} on.click={moves.undo()}>
         "Undo"
       </button>
     </header>

@@ -1,9 +1,9 @@
 // A small clear pane, on which one cascade plays over and over with its substances named.
-import ../diary
 import ../paint/glass { Glass }
 import ../paint/layout { Course }
 import ../rules/channel { Cascade, stage_count }
 import ../rules/flow { Flow, Glimpse }
+import ../saving/settings
 import ../session
 import ../words
 import ./picture { Picture }
@@ -26,7 +26,7 @@ pub view Rehearsal(cascade: Cascade) {
       var last_frame = await Window.next_frame()
       while not @flow.is_finished() {
         now = await Window.next_frame()
-        @flow.advance(session.ms_between(last_frame, now), diary.speed)
+        @flow.advance(session.ms_between(last_frame, now), settings.speed)
         last_frame = now
       }
 
