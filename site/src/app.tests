@@ -1,7 +1,7 @@
 import test_tabs { BrowserTab, css, open_tab, wait }
-import ./steps {
-  cat_says, readings, dot, dot_west_pane, finish_night, inlet, label_all, open_game, outlooks,
-  release,
+import ./helpers {
+  cat_says, cross, dot, dot_west_pane, finish_night, inlet, label_all, open_game, outlooks,
+  readings, release,
 }
 
 with test_tabs
@@ -152,8 +152,7 @@ fn at_each_kind_of_control(try_keys: fn(BrowserTab)) {
   dot(tab, 3, [2])
   release(tab, "west")
   label_all(tab, ["Ash", "Brine"])
-  tab.click("Cross out")
-  tab.click("Bottle 3 as Ash: blank")
+  cross(tab, 3, "Ash")
 
   var styles = Set<Text>()
   tab.focus("Night 2")

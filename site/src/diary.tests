@@ -1,7 +1,7 @@
 import test_tabs { css, open_blank_tab, wait }
-import ./steps {
-  dot, dot_west_pane, inlet, finish_night, label, label_all, true_labels, open_game, release, tags,
-  west_dishes,
+import ./helpers {
+  dot, dot_west_pane, dots, finish_night, inlet, label, open_game, release, seals, tags,
+  true_labels, west_dishes,
 }
 
 with test_tabs
@@ -25,13 +25,13 @@ test "each night has its own book and game, and the last one played is resumed" 
   dot(tab, 0, [1, 5])
   tab.click("Release the west pane")
   tab.click("Night 2")
-  expect tab.texts(css(".book dd")) != first_book and tab.count(css(".dotted")) == 0
+  expect tab.texts(css(".book dd")) != first_book and dots(tab) == ""
   expect tab.has_text(css(".speech"), "Eight bottles, no labels")
   dot(tab, 4, [7])
   tab.back()
   expect tab.texts(css(".dishes b")) == ["red liquid"]
   tab.visit("/")
-  expect tab.texts(css("nav b")) == ["Night 2"] and tab.texts(css(".dotted")) == ["7"]
+  expect tab.texts(css("nav b")) == ["Night 2"] and dots(tab) == "V: 7"
 }
 
 // A JavaScript number can't hold either of these exactly.
@@ -41,9 +41,7 @@ test "a link to a far night gives the bottles that it always has" {
     ("9223372036854775806", "Ash Brine Echo Fable Dusk Cinder Hush Gloam"),
   )
   tab = open_game("/?night={number}")
-  label_all(tab, names.words().list())
-  tab.click("Hand in labels (8 of 8)")
-  tab.click("Hand them in")
+  finish_night(tab, names.words().list())
   expect tab.is_visible("8 of 8 right: Journeyman")
 }
 
@@ -55,16 +53,14 @@ test "a game that the first version saved opens as it was left" {
   tab.store(:local, "diary", first_diary)
   tab.visit("/")
   expect tab.texts(css("nav b")) == ["Night 12"] and not tab.is_visible(lost)
-  expect tab.texts(css(".dotted")) == ["1", "5", "2", "3", "4", "6", "7"]
+  expect dots(tab) == "I: 1 5, III: 2 3 4 6, IX: 7"
   expect tab.texts(css(".dishes b")) == ["clear liquid", "fizzing clear Pearl"]
   expect tab.is_enabled("Release the east pane") and tags(tab)[7] == "echo"
   expect tab.count(css(".crossed")) == 4 and tab.is_visible("Bottle 6 as Gloam: crossed")
-  label_all(tab, ["Echo", "Gloam", "Dusk", "Ash", "Hush", "Fable", "Cinder", "Brine"])
-  tab.click("Hand in labels (8 of 8)")
-  tab.click("Hand them in")
+  finish_night(tab, ["Echo", "Gloam", "Dusk", "Ash", "Hush", "Fable", "Cinder", "Brine"])
 
   // A hint had been taken.
-  expect tab.texts(css(".earned b")) == ["Truth"]
+  expect seals(tab) == ["Truth"]
 }
 
 test "an address that names no night opens the first" {
@@ -116,7 +112,7 @@ test "two tabs share a night's panes, and a third on another night disturbs neit
   third.click(inlet(0, 0))
   wait(1s)
   expect second.texts(css(".dishes b")) == ["red liquid"] and second.is_disabled(inlet(0, 0))
-  expect third.texts(css(".dotted")) == ["1"]
+  expect dots(third) == "I: 1"
 }
 
 test "the game can be played when storage is damaged or full" {
@@ -139,12 +135,12 @@ test "a damaged save is announced over a fresh night, and its text is kept" {
   damaged = (tab.stored(:local, "diary") else panic("a game was played")).replace("true", "trux")
   tab.store(:local, "diary", damaged)
   tab.reload()
-  expect tab.is_visible(lost) and tab.count(css(".dotted")) == 0
+  expect tab.is_visible(lost) and dots(tab) == ""
   expect tab.stored(:local, "diary") == damaged
   tab.click("Dismiss")
   dot(tab, 0, [3])
   tab.reload()
-  expect tab.texts(css(".dotted")) == ["3"] and not tab.is_visible(lost)
+  expect dots(tab) == "I: 3" and not tab.is_visible(lost)
   expect tab.stored(:local, "diary.unread") == damaged
 }
 
@@ -160,7 +156,7 @@ test "whatever the damage, the nights are never lost without a word that stays u
   tab = open_blank_tab()
   tab.store(:local, "diary", damaged)
   tab.visit("/?night=12")
-  expect tab.is_visible(lost) and tab.count(css(".dotted")) == 0
+  expect tab.is_visible(lost) and dots(tab) == ""
   dot(tab, 0, [3])
   tab.click("Night 13")
   tab.reload()
@@ -176,7 +172,7 @@ test "a tab that's open when the save is damaged either keeps its nights or says
   is_replaced = each(true, false)
   if is_replaced { dot(open_game(), 3, [2]) }
   dot(tab, 6, [3])
-  expect tab.texts(css(".dotted")) == if is_replaced { ["2", "3"] } else { ["1", "3"] }
+  expect dots(tab) == if is_replaced { "IV: 2, VII: 3" } else { "I: 1, VII: 3" }
   expect tab.is_visible(lost) == is_replaced
 }
 

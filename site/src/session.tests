@@ -4,7 +4,7 @@
 import test_tabs { BrowserTab, css, wait }
 import ./chimes { Speaker }
 import ./paint/layout { course_of }
-import ./steps { dot, drop_color, finish_night, label_all, open_game, true_labels }
+import ./helpers { dot, drop_color, finish_night, label_all, open_game, true_labels }
 
 const other_seed = 14_408
 const other_labels = ["Cinder", "Hush", "Ash", "Brine", "Fable", "Dusk", "Echo", "Gloam"]
@@ -66,9 +66,7 @@ test "the readings and hints don't depend on what's in the bottles" {
     }
 
     expect tab.has_text(css(".speech"), "nothing to add")
-    label_all(tab, true_labels)
-    tab.click("Hand in labels (8 of 8)")
-    tab.click("Hand them in")
+    finish_night(tab, true_labels)
     seen
   })
 }
@@ -115,7 +113,7 @@ test "the cat's comments and questions don't depend on whether the labels are ri
     dot(tab, 3, [2])
     dot(tab, 6, [2])
     tab.click("Release the middle pane")
-    steps.release(tab, "east")
+    helpers.release(tab, "east")
     seen.push(look_at(tab))
     tab.click("Hand in labels (8 of 8)")
     seen
@@ -136,9 +134,7 @@ test "what's painted as the drops run doesn't depend on how they react under the
       }
     }
 
-    label_all(tab, true_labels)
-    tab.click("Hand in labels (8 of 8)")
-    tab.click("Hand them in")
+    finish_night(tab, true_labels)
     seen
   })
 }

@@ -1,17 +1,12 @@
 // Undoing dots. The tests of undoing notes are in views/notebook.tests.
 import random
 import test_tabs { BoundingBox, BrowserTab, css, open_blank_tab, wait }
-import ./steps {
-  dot, dot_west_pane, finish_night, inlet, label, marks, open_game, outlooks, release, true_labels,
-  west_dishes,
+import ./helpers {
+  cross, dot, dot_west_pane, dots, finish_night, full_west_pane, inlet, label, looks, marks,
+  open_game, outlooks, release, true_labels, west_dishes,
 }
 
 with test_tabs
-
-// The dots of all three panes, from left to right.
-fn dots(tab: BrowserTab) -> Text { tab.texts(css(".dotted")).join(" ") }
-
-const full_west_pane = "1 5 1 2 4 8 1 6 3"
 
 test "Undo takes back one dot at a time, with its outlook, and leaves the bottle that's held" {
   tab = open_game()
@@ -20,7 +15,7 @@ test "Undo takes back one dot at a time, with its outlook, and leaves the bottle
   dot(tab, 0, [1, 5])
   expect outlooks(tab) == ["At worst 14,400 ways left.", "", ""]
   tab.click("Undo")
-  expect dots(tab) == "1" and outlooks(tab) == ["Would tell you nothing.", "", ""]
+  expect dots(tab) == "I: 1" and outlooks(tab) == ["Would tell you nothing.", "", ""]
   tab.click("Undo")
   expect dots(tab) == "" and outlooks(tab) == ["", "", ""] and tab.count(css(".forecast")) == 0
   expect tab.is_disabled("Undo") and tab.attribute("Bottle 5", "aria-pressed") == "true"
@@ -31,17 +26,17 @@ test "replacing a dot and rubbing it off are steps, but a drag that changes noth
   dot(tab, 0, [1, 5])
   tab.press("2")
   tab.click(inlet(0, 1))
-  expect dots(tab) == "1 2"
+  expect dots(tab) == "I: 1 2"
   tab.click("Undo")
-  expect dots(tab) == "1 5"
+  expect dots(tab) == "I: 1 5"
   tab.press("5")
   tab.click(inlet(0, 1))
-  expect dots(tab) == "1"
+  expect dots(tab) == "I: 1"
   tab.click("Undo")
-  expect dots(tab) == "1 5"
+  expect dots(tab) == "I: 1 5"
   tab.drag("Bottle 5", inlet(0, 1))
   tab.click("Undo")
-  expect dots(tab) == "1"
+  expect dots(tab) == "I: 1"
 }
 
 test "a dot by the keyboard or a drag is one step" {
@@ -50,7 +45,7 @@ test "a dot by the keyboard or a drag is one step" {
   tab.drag("Bottle 7", inlet(0, 0))
   tab.press_in(inlet(0, 0), "space")
   expect dots(tab) == ""
-  for left in ["7", "1", ""] {
+  for left in ["I: 7", "I: 1", ""] {
     tab.press("meta+z")
     expect dots(tab) == left
   }
@@ -64,11 +59,11 @@ test "one Undo brings back a wiped pane, and a reload keeps its dots but forgets
   dot_west_pane(tab)
   dot(tab, 5, [6, 7])
   tab.click("Wipe the west pane")
-  expect dots(tab) == "6 7"
+  expect dots(tab) == "VI: 6 7"
   if each(true, false) { tab.click("Undo") } else { tab.press("ctrl+z") }
-  expect dots(tab) == "{full_west_pane} 6 7" and outlooks(tab)[0] == "At worst 142 ways left."
+  expect dots(tab) == "{full_west_pane}, VI: 6 7" and outlooks(tab)[0] == "At worst 142 ways left."
   tab.reload()
-  expect dots(tab) == "{full_west_pane} 6 7" and tab.is_disabled("Undo")
+  expect dots(tab) == "{full_west_pane}, VI: 6 7" and tab.is_disabled("Undo")
 }
 
 test "steps on the dots and on the notes are taken back in one order" {
@@ -76,15 +71,14 @@ test "steps on the dots and on the notes are taken back in one order" {
   dot(tab, 0, [1])
   label(tab, 1, "Ash")
   dot(tab, 5, [6])
-  tab.click("Cross out")
-  tab.click("Bottle 2 as Brine: blank")
-  expect dots(tab) == "1 6" and marks(tab) == ["1 as Ash: labeled", "2 as Brine: crossed"]
+  cross(tab, 2, "Brine")
+  expect dots(tab) == "I: 1, VI: 6" and marks(tab) == ["1 as Ash: labeled", "2 as Brine: crossed"]
   tab.press("ctrl+z")
-  expect dots(tab) == "1 6" and marks(tab) == ["1 as Ash: labeled"]
+  expect dots(tab) == "I: 1, VI: 6" and marks(tab) == ["1 as Ash: labeled"]
   tab.press("ctrl+z")
-  expect dots(tab) == "1" and marks(tab) == ["1 as Ash: labeled"]
+  expect dots(tab) == "I: 1" and marks(tab) == ["1 as Ash: labeled"]
   tab.press("ctrl+z")
-  expect dots(tab) == "1" and marks(tab) == []
+  expect dots(tab) == "I: 1" and marks(tab) == []
   tab.press("ctrl+z")
   expect dots(tab) == "" and marks(tab) == []
 }
@@ -95,12 +89,12 @@ test "Ctrl+Z waits for a forecast to close, and the forecast then follows the do
   dot(tab, 0, [1, 5])
   tab.click("Forecast for dish I")
   tab.press("ctrl+z")
-  expect dots(tab) == "1 5"
+  expect dots(tab) == "I: 1 5"
   tab.click("Close")
   tab.press("ctrl+z")
-  expect dots(tab) == "1"
+  expect dots(tab) == "I: 1"
   tab.click("Forecast for dish I")
-  expect tab.texts(css(".looks label")) == ["clear liquid 40,320"]
+  expect looks(tab) == ["clear liquid 40,320"]
 }
 
 test "Ctrl+Z goes on working once it has removed the forecast button that had the focus" {
@@ -118,9 +112,9 @@ test "another tab's dot forgets the steps, and that tab's Undo takes it from bot
   (tab, other) = (open_game(), open_game())
   dot(tab, 0, [1, 5])
   dot(other, 5, [6])
-  expect dots(tab) == "1 5 6" and tab.is_disabled("Undo")
+  expect dots(tab) == "I: 1 5, VI: 6" and tab.is_disabled("Undo")
   other.click("Undo")
-  expect dots(tab) == "1 5" and dots(other) == "1 5"
+  expect dots(tab) == "I: 1 5" and dots(other) == "I: 1 5"
   expect tab.is_disabled("Undo") and other.is_disabled("Undo")
 }
 
@@ -131,7 +125,7 @@ test "Undo doesn't erase dots from another tab that this one hasn't heard of" {
   tab.store(:local, "diary", other.stored(:local, "diary"), is_heard: false)
   if each(false, true) { dot(tab, 5, [6]) }
   tab.click("Undo")
-  expect dots(tab) == "1 5" and tab.is_disabled("Undo")
+  expect dots(tab) == "I: 1 5" and tab.is_disabled("Undo")
 }
 
 test "the steps outlast another night's dots, but not leaving for a night with the same ones" {
@@ -140,9 +134,9 @@ test "the steps outlast another night's dots, but not leaving for a night with t
   dot(other, 0, [1])
   expect tab.is_enabled("Undo")
   tab.click("Night 2")
-  expect dots(tab) == "1" and tab.is_disabled("Undo")
+  expect dots(tab) == "I: 1" and tab.is_disabled("Undo")
   tab.back()
-  expect dots(tab) == "1" and tab.is_disabled("Undo")
+  expect dots(tab) == "I: 1" and tab.is_disabled("Undo")
 }
 
 test "a released pane leaves nothing to undo, while its drops run or after" {
@@ -168,9 +162,9 @@ test "Undo passes over a released pane's steps to the others, whichever tab rele
   dot(tab, 0, [1, 5])
   release(if each(true, false) { tab } else { other }, "west")
   tab.click("Undo")
-  expect dots(tab) == "1 5" and marks(tab) == ["1 as Ash: labeled"]
+  expect dots(tab) == "I: 1 5" and marks(tab) == ["1 as Ash: labeled"]
   tab.click("Undo")
-  expect dots(tab) == "1 5" and marks(tab) == [] and tab.is_disabled("Undo")
+  expect dots(tab) == "I: 1 5" and marks(tab) == [] and tab.is_disabled("Undo")
   expect tab.texts(css(".dishes b")) == ["red liquid"]
 }
 
@@ -182,7 +176,7 @@ test "Undo leaves the dots of a pane that another tab has released unheard" {
   other.click("Release the west pane")
   tab.store(:local, "diary", other.stored(:local, "diary"), is_heard: false)
   tab.click("Undo")
-  expect dots(tab) == "1 5" and tab.is_disabled(inlet(0, 0)) and tab.is_disabled("Undo")
+  expect dots(tab) == "I: 1 5" and tab.is_disabled(inlet(0, 0)) and tab.is_disabled("Undo")
 }
 
 const near_undo = css(".near-undo button")
@@ -222,7 +216,7 @@ test "the Undo beside the panes stays for the last pane and after a release, and
   expect is_in_view(tab.bounding_box(inlet(8, 2)), 390, 800)
   expect is_in_view(tab.bounding_box(near_undo), 390, 800)
   tab.tap(near_undo)
-  expect dots(tab) == "1 2 3" and marks(tab) == [] and tab.is_disabled(near_undo)
+  expect dots(tab) == "IX: 1 2 3" and marks(tab) == [] and tab.is_disabled(near_undo)
   finish_night(tab, true_labels)
   expect not tab.is_visible(near_undo)
 }
@@ -261,7 +255,7 @@ test "a tap on the last forecast, as soon as it shows, opens it and takes back n
   scroll_to_top(tab)
   scroll_down_to(tab, css("#forecast-8 small"), height)
   tap_middle(tab, css("#forecast-8 small"))
-  expect dots(tab) == "1 2 3" and tab.texts(css("dialog h2")) == ["Forecast for dish IX"]
+  expect dots(tab) == "IX: 1 2 3" and tab.texts(css("dialog h2")) == ["Forecast for dish IX"]
 }
 
 test "on a very short screen, a tap on the last ring dots it, and Undo is in view to take that back" {
@@ -271,13 +265,13 @@ test "on a very short screen, a tap on the last ring dots it, and Undo is in vie
   scroll_to_top(tab)
   scroll_down_to(tab, inlet(8, 2), 320)
   tap_middle(tab, inlet(8, 2))
-  expect dots(tab) == "1 1"
+  expect dots(tab) == "IX: 1 - 1"
   for target in [inlet(8, 0), inlet(8, 2), near_undo] {
     expect is_in_view(tab.bounding_box(target), 568, 320)
   }
 
   tap_middle(tab, near_undo)
-  expect dots(tab) == "1" and tab.texts(inlet(8, 0)) == ["1"]
+  expect dots(tab) == "IX: 1"
 }
 
 // The panes are swiped, and only the part of them that's inside the casement shows.

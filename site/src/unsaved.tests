@@ -1,16 +1,12 @@
 // Moves that were made while the storage was full.
 import random
-import test_tabs { BrowserTab, css }
-import ./steps { dot, open_game }
+import test_tabs { BrowserTab }
+import ./helpers { dot, dots, open_game }
+import ./rules/panes { numeral }
 
 with test_tabs
 
 const warning = "Your changes couldn't be saved on this device."
-
-// The bottles that are dotted above dishes I, II and III.
-fn west_dots(tab: BrowserTab) -> List<Text> {
-  [0, 1, 2].map(dish => tab.texts(css(".dotted[id^='inlet-{dish}']")).join(" "))
-}
 
 fn dot_unsaved(tab: BrowserTab, dish: Int, numbers: [Int]) {
   tab.set_storage_full(true)
@@ -29,7 +25,7 @@ test "once there's room, a move saves those before it, and keeps another tab's n
   expect not tab.is_visible(warning)
   tab.reload()
   other.reload()
-  expect west_dots(tab) == ["1 5", "2", ""] and west_dots(other) == ["3", "", ""]
+  expect dots(tab) == "I: 1 5, II: 2" and dots(other) == "I: 3"
 }
 
 test "if both tabs changed a night, the saved game stands, and play goes on from there" {
@@ -41,9 +37,9 @@ test "if both tabs changed a night, the saved game stands, and play goes on from
   dot(tab, 1, [2])
   expect not tab.is_visible(warning)
   for shown in [tab, other] {
-    expect west_dots(shown) == ["3", "2", ""]
+    expect dots(shown) == "I: 3, II: 2"
     shown.reload()
-    expect west_dots(shown) == ["3", "2", ""]
+    expect dots(shown) == "I: 3, II: 2"
   }
 }
 
@@ -90,7 +86,7 @@ test "changing a setting saves the moves too" {
   tab.click(each("Slow", "Sound"))
   expect not tab.is_visible(warning)
   tab.reload()
-  expect west_dots(tab) == ["1 5", "", ""]
+  expect dots(tab) == "I: 1 5"
 }
 
 // The other tab has a browser of its own, so that the test can choose whether its save is heard.
@@ -106,9 +102,9 @@ test "Undo keeps its steps through another night's save, and never goes back pas
   tab.press("ctrl+z")
   expect tab.is_disabled("Undo") == (night == 1) and not tab.is_visible(warning)
   tab.reload()
-  expect west_dots(tab) == [if night == 1 { "3" } else { "1" }, "", ""]
+  expect dots(tab) == if night == 1 { "I: 3" } else { "I: 1" }
   tab.visit("/?night={night}")
-  expect west_dots(tab) == ["3", "", ""]
+  expect dots(tab) == "I: 3"
 }
 
 test "unsaved moves outlast a save that's cleared or damaged, even if another tab starts afresh" {
@@ -123,9 +119,9 @@ test "unsaved moves outlast a save that's cleared or damaged, even if another ta
   expect not tab.is_visible(warning) and tab.stored(:local, "diary.unread") == left
   expect tab.is_visible("Dismiss") == (is_replaced and left is not none)
   tab.reload()
-  expect west_dots(tab) == ["1 5", "2", "4"]
+  expect dots(tab) == "I: 1 5, II: 2, III: 4"
   tab.click("Night 2")
-  expect west_dots(tab) == [if is_replaced { "3" } else { "" }, "", ""]
+  expect dots(tab) == if is_replaced { "I: 3" } else { "" }
 }
 
 type Step =
@@ -135,6 +131,13 @@ type Step =
 
 // The dot on the first ring above each of the west pane's dishes, or "" for none.
 type Rings = List<Text>
+
+fn as_dots(rings: Rings) -> Text {
+  [0, 1, 2]
+    .filter(dish => rings[dish] != "")
+    .map(dish => "{numeral(dish)}: {rings[dish]}")
+    .join(", ")
+}
 
 // What one tab should show: its night, and the nights that it has changed and couldn't save.
 data ModelTab { night: Int = 0, unsaved: [Rings?; 2] = [none; 2], is_warned: Bool = false }
@@ -181,14 +184,14 @@ fn expect_to_follow_model(steps: [Step]) {
     }
 
     for i, model in models {
-      expect west_dots(tabs[i]) == (model.unsaved[model.night] else saved[model.night])
+      expect dots(tabs[i]) == as_dots(model.unsaved[model.night] else saved[model.night])
       expect tabs[i].is_visible(warning) == model.is_warned
     }
   }
 
   for night, rings in saved {
     tabs[0].visit("/?night={night + 1}")
-    expect west_dots(tabs[0]) == rings
+    expect dots(tabs[0]) == as_dots(rings)
   }
 }
 

@@ -1,5 +1,5 @@
 import test_tabs { css }
-import ../steps { open_game }
+import ../helpers { open_game }
 
 with test_tabs
 

@@ -1,7 +1,7 @@
 import test_tabs { css, wait }
 import ../rules/panes { channels }
-import ../steps {
-  dot, dot_west_pane, finish_night, inlet, label, open_game, outlooks, release, true_labels,
+import ../helpers {
+  dot, dot_west_pane, dots, finish_night, inlet, label, open_game, outlooks, release, true_labels,
 }
 
 with test_tabs
@@ -9,7 +9,7 @@ with test_tabs
 test "a groove takes the held bottle, swaps it for another, and is wiped by a second touch" {
   tab = open_game()
   dot(tab, 1, [3, 8, 3])
-  expect tab.texts(css(".dotted")) == ["3", "8", "3"]
+  expect dots(tab) == "II: 3 8 3"
   tab.click("Bottle 6")
   tab.click(inlet(1, 1))
   expect tab.name_of(inlet(1, 1)) == "Groove 2 above dish II: bottle 6"
@@ -22,7 +22,7 @@ test "a bottle can be dotted by the keyboard, or dragged to a groove" {
   tab.press("5")
   tab.press_in(inlet(0, 0), "enter")
   tab.drag("Bottle 7", inlet(8, 2))
-  expect tab.texts(css(".dotted")) == ["5", "7"]
+  expect dots(tab) == "I: 5, IX: - - 7"
 }
 
 test "Wipe clears only its own pane" {
@@ -31,7 +31,7 @@ test "Wipe clears only its own pane" {
   dot(tab, 2, [1, 2])
   dot(tab, 3, [4])
   tab.click("Wipe the west pane")
-  expect tab.texts(css(".dotted")) == ["4"]
+  expect dots(tab) == "IV: 4"
 }
 
 test "an outlook follows its pane's dots, in every tab, and goes with a wipe" {

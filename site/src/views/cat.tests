@@ -1,9 +1,10 @@
 import test_tabs { css, wait }
-import ../steps { cat_says, marks, dot, label, label_all, open_game, release, tags, true_labels }
+import ../helpers {
+  cat_says, dot, finish_night, hand_in_anyway, label, label_all, marks, open_game, release, seals,
+  tags, true_labels,
+}
 
 with test_tabs
-
-const speech = css(".speech [role=status]")
 
 test "the count of labelings falls when the drops land, and not before" {
   tab = open_game()
@@ -24,11 +25,11 @@ test "a hint corrects a wrong label, and goes away once the notes change" {
   release(tab, "west")
   label(tab, 5, "Hush")
   tab.click("Ask for a hint")
-  expect tab.has_text(speech, "mistake in your notes")
-  expect tab.has_text(speech, "bottle 5 can only be Ash, Cinder, Dusk or Fable.")
+  expect cat_says(tab).contains("mistake in your notes")
+  expect cat_says(tab).contains("bottle 5 can only be Ash, Cinder, Dusk or Fable.")
   expect tags(tab)[4] == "" and tab.count(css(".crossed")) == 4
   label(tab, 5, "Dusk")
-  expect tab.has_text(speech, "Click a dish")
+  expect cat_says(tab).contains("Click a dish")
 }
 
 test "a hint's marks outlast a visit to another night, and the cat's words don't" {
@@ -60,12 +61,11 @@ test "the cat doesn't let on that a guess is right" {
   dot(tab, 0, [1, 5])
   release(tab, "west")
   label_all(tab, true_labels)
-  expect tab.texts(speech) == ["Your labels explain every dish, but so would some others."]
+  expect cat_says(tab) == "Your labels explain every dish, but so would some others."
   tab.click("Ask for a hint")
-  expect tab.has_text(speech, "I won’t count that as a hint")
-  tab.click("Hand in labels (8 of 8)")
-  tab.click("Hand them in")
-  expect tab.texts(css(".earned b")) == ["Truth", "Wit"]
+  expect cat_says(tab).contains("I won’t count that as a hint")
+  hand_in_anyway(tab)
+  expect seals(tab) == ["Truth", "Wit"]
 }
 
 test "the cat says when the last pane has left some doubt" {
@@ -73,9 +73,9 @@ test "the cat says when the last pane has left some doubt" {
   for dish in [0, 5, 7] { dot(tab, dish, [1, 5]) }
   tab.click("Release the west pane")
   release(tab, "middle")
-  expect tab.has_text(speech, "Then plan a pane")
+  expect cat_says(tab).contains("Then plan a pane")
   release(tab, "east")
-  expect tab.has_text(speech, "That was the last pane, and some doubt remains.")
+  expect cat_says(tab).contains("That was the last pane, and some doubt remains.")
 }
 
 // Ash and Fable are each in a red pair, but not in the same one.
@@ -87,12 +87,10 @@ test "the cat says when two labels can't both be right, and that costs no seal" 
   label(tab, 5, "Fable")
   expect tab.texts(css("#dish-0 small")) == ["notes clash"]
   tab.click("Ask for a hint")
-  expect tab.has_text(speech, "Your notes can’t all be right")
+  expect cat_says(tab).contains("Your notes can’t all be right")
   expect tags(tab) == ["ash", "", "", "", "fable", "", "", ""]
-  label_all(tab, true_labels)
-  tab.click("Hand in labels (8 of 8)")
-  tab.click("Hand them in")
-  expect tab.texts(css(".earned b")) == ["Truth", "Wit"]
+  finish_night(tab, true_labels)
+  expect seals(tab) == ["Truth", "Wit"]
 }
 
 test "having nothing to add isn't left standing once new dishes show a mistake" {
@@ -103,9 +101,9 @@ test "having nothing to add isn't left standing once new dishes show a mistake" 
   label_all(tab, ["Ash", "Brine", "Cinder", "Echo", "Dusk", "Fable", "Gloam", "Hush"])
   tab.click("Release the middle pane")
   tab.click("Ask for a hint")
-  expect tab.has_text(speech, "nothing to add")
+  expect cat_says(tab).contains("nothing to add")
   wait(6s)
-  expect tab.has_text(speech, "Those labels can’t all be right.")
+  expect cat_says(tab).contains("Those labels can’t all be right.")
 }
 
 type Change = drops_land | label_here | label_elsewhere | release_elsewhere
@@ -121,7 +119,7 @@ test "once the dishes or the notes change, the cat says what it would in a new t
   change = each(Change.all)
   if change == :drops_land { tab.click("Release the middle pane") }
   tab.click("Ask for a hint")
-  expect tab.has_text(speech, "Going by the dishes")
+  expect cat_says(tab).contains("Going by the dishes")
   match change {
     :drops_land => {}
     :label_here => label(tab, 8, "Hush")
@@ -131,5 +129,5 @@ test "once the dishes or the notes change, the cat says what it would in a new t
 
   wait(6s)
   other.reload()
-  expect tab.texts(speech) == other.texts(speech)
+  expect cat_says(tab) == cat_says(other)
 }

@@ -1,15 +1,13 @@
 import test_tabs { BrowserTab, css, wait }
 import ../paint/layout { course_of }
-import ../steps {
-  dot, dot_west_pane, drop_color, hue, inlet, label, label_all, open_game, outlooks, release,
-  true_labels, west_dishes,
+import ../helpers {
+  cross, dot, dot_west_pane, drop_color, hand_in_anyway, hue, inlet, label, label_all, open_game,
+  outlooks, release, seals, true_labels, west_dishes,
 }
 
 with test_tabs
 
 const all_seals: List<Text> = ["Truth", "Proof", "Wit", "Thrift", "Foresight"]
-
-fn seals(tab: BrowserTab) -> List<Text> { tab.texts(css(".earned b")) }
 
 fn prove_in_two_panes(tab: BrowserTab) {
   dot_west_pane(tab)
@@ -95,8 +93,7 @@ test "a guess is questioned first, and a lucky one earns neither Proof nor Thrif
   tab.click("Hand in labels (8 of 8)")
   expect tab.has_text(css("dialog"), "you still have a clean pane")
   tab.click("Keep working")
-  tab.click("Hand in labels (8 of 8)")
-  tab.click("Hand them in")
+  hand_in_anyway(tab)
   expect seals(tab) == ["Truth", "Wit"]
 }
 
@@ -112,7 +109,7 @@ test "wrong labels are corrected, earn nothing, and can't be changed afterward" 
   tab.click("Hand them in")
   expect tab.is_visible("6 of 8 right: Bottle Washer")
   expect tab.texts(css(".corrected")) == ["Hush Ash", "Ash Hush"]
-  expect tab.count(css(".earned")) == 0
+  expect seals(tab) == []
   expect tab.is_disabled("Bottle 1 as Ash: blank, but true") and tab.is_disabled(inlet(8, 0))
 }
 
@@ -263,17 +260,11 @@ fn meddle(tab: BrowserTab, meddling: Meddling) {
   match meddling {
     :swap => label_all(tab, ["Fable", "Ash"])
     :peel => tab.click("Peel labels")
-    :cross => {
-      tab.click("Cross out")
-      tab.click("Bottle 1 as Brine: blank")
-    }
+    :cross => cross(tab, 1, "Brine")
     :dot => tab.click(inlet(8, 0))
     :release => tab.click("Release the middle pane")
     :hint => tab.click("Ask for a hint")
-    :hand_in => {
-      tab.click("Hand in labels (8 of 8)")
-      tab.click("Hand them in")
-    }
+    :hand_in => hand_in_anyway(tab)
   }
 }
 

@@ -1,7 +1,7 @@
 import random
 import test_tabs { css, role }
-import ../steps {
-  cross, dot, dot_west_pane, label, open_game, pick, picked, readings, release, tags,
+import ../helpers {
+  choose, cross, dot, dot_west_pane, label, open_game, pick, picked, readings, release, tags,
 }
 
 with test_tabs
@@ -13,7 +13,7 @@ test "a red pair has six readings, and one can be penciled in" {
   expect tab.texts(css("#dish-0 small")) == ["6 readings"]
   tab.click(css("#dish-0"))
   expect tab.texts(css(".readings thead th")) == ["No. 1", "No. 5"]
-  expect tab.texts(css(".readings tr:has(.row-link)"))
+  expect readings(tab)
     == ["Ash Dusk", "Cinder Dusk", "Cinder Fable", "Dusk Ash", "Dusk Cinder", "Fable Cinder"]
   tab.click(css(".row-link", text: "Fable"))
   expect tab.texts(css(".rehearsal span")) == ["Fable", "Cinder"]
@@ -130,7 +130,7 @@ test "however its list changes, a reading stays picked until it goes, and then t
   dot(tab, 0, [1, 5])
   if is_forecast {
     tab.click("Forecast for dish I")
-    tab.click(css(".looks span", text: "red liquid"))
+    choose(tab, "red liquid")
   } else {
     release(tab, "west")
     tab.click(css("#dish-0"))

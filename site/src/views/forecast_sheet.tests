@@ -1,15 +1,13 @@
 import random
 import test_tabs { BrowserTab, css, wait }
-import ../steps {
-  cross, dot, dot_west_pane, finish_night, inlet, label, open_game, outlooks, pick, picked,
-  readings, release, true_labels,
+import ../helpers {
+  choose, cross, dot, dot_west_pane, dots, finish_night, inlet, label, looks, open_game, outlooks,
+  pick, picked, readings, release, true_labels,
 }
 
 with test_tabs
 
-fn looks(tab: BrowserTab) -> List<Text> { tab.texts(css(".looks label")) }
 fn chosen(tab: BrowserTab) -> List<Text> { tab.texts(css(".looks label:has(:checked) span")) }
-fn choose(tab: BrowserTab, look: Str) { tab.click(css(".looks span", text: look)) }
 
 // Opens a dish's forecast just to read its looks.
 fn forecast(tab: BrowserTab, numeral: Str) -> List<Text> {
@@ -63,7 +61,7 @@ test "a look's readings can be watched but not penciled in, and looking changes 
 
   // The two dots are the only steps.
   tab.click("Undo")
-  expect tab.texts(css(".dotted")) == ["1"]
+  expect dots(tab) == "I: 1"
   tab.click("Undo")
   expect tab.is_disabled("Undo")
 }

@@ -1,5 +1,5 @@
 import test_tabs { css, wait }
-import ../steps { hue, open_game }
+import ../helpers { hue, open_game }
 
 with test_tabs
 

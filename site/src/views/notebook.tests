@@ -1,7 +1,8 @@
 import random { Rng }
 import test_tabs { BrowserTab, css }
-import ../steps {
-  dot, finish_night, inlet, label, label_all, marks, open_game, release, tag, tags, true_labels,
+import ../helpers {
+  cross, dot, dots, finish_night, hand_in_anyway, inlet, label, label_all, marks, open_game,
+  release, seals, square, tag, tags, true_labels,
 }
 
 with test_tabs
@@ -35,8 +36,7 @@ test "Undo brings back peeled labels, and a reload keeps them but forgets the st
   tab = open_game()
   expect tab.is_disabled("Undo")
   label_all(tab, true_labels)
-  tab.click("Cross out")
-  tab.click("Bottle 1 as Brine: blank")
+  cross(tab, 1, "Brine")
   tab.click("Peel labels")
   expect marks(tab) == ["1 as Brine: crossed"]
 
@@ -69,19 +69,16 @@ test "Undo takes back a hint's marks, but not its price or a night that's been h
   tab = open_game()
   dot(tab, 0, [1, 5])
   release(tab, "west")
-  tab.click("Cross out")
-  tab.click("Bottle 1 as Ash: blank")
-  tab.click("Bottle 1 as Brine: blank")
+  cross(tab, 1, "Ash")
+  cross(tab, 1, "Brine")
   tab.click("Ask for a hint")
   expect marks(tab) == ["Brine", "Echo", "Gloam", "Hush"].map(name => "1 as {name}: crossed")
   tab.click("Undo")
   expect marks(tab) == ["1 as Ash: crossed", "1 as Brine: crossed"]
   expect not tab.has_text(css(".speech"), "I’ve marked it")
 
-  label_all(tab, true_labels)
-  tab.click("Hand in labels (8 of 8)")
-  tab.click("Hand them in")
-  expect tab.texts(css(".earned b")) == ["Truth"] and tab.is_disabled("Undo")
+  finish_night(tab, true_labels)
+  expect seals(tab) == ["Truth"] and tab.is_disabled("Undo")
   handed_in = tab.stored(:local, "diary")
   tab.press("ctrl+z")
   expect tab.stored(:local, "diary") == handed_in
@@ -121,7 +118,7 @@ fn take_action(tab: BrowserTab, other: BrowserTab, action: Action) {
   match action {
     :square(number, name, is_cross) => {
       tab.click(if is_cross { "Cross out" } else { "Label" })
-      tab.click(css(".square[aria-label^='Bottle {number} as {true_labels[name]}']"))
+      tab.click(square(number, true_labels[name]))
     }
     :tag(number, name) => label(tab, number, true_labels[name])
     :peel => if tab.is_enabled("Peel labels") { tab.click("Peel labels") }
@@ -137,9 +134,7 @@ fn take_action(tab: BrowserTab, other: BrowserTab, action: Action) {
   }
 }
 
-fn marks_and_dots(tab: BrowserTab) -> (List<Text>, List<Text>) {
-  (marks(tab), tab.texts(css(".inlet")))
-}
+fn marks_and_dots(tab: BrowserTab) -> (List<Text>, Text) { (marks(tab), dots(tab)) }
 
 // The model is a list of what the grid and the rings showed before each action that changed them.
 fn expect_undo_to_retrace(actions: [Action]) {
@@ -148,7 +143,7 @@ fn expect_undo_to_retrace(actions: [Action]) {
   tab.click("Release the west pane")
   tab.reload()
 
-  var earlier = List<(List<Text>, List<Text>)>()
+  var earlier = List<(List<Text>, Text)>()
   for action in actions {
     before = marks_and_dots(tab)
     take_action(tab, other, action)
@@ -278,15 +273,14 @@ test "Undo works when storage is full" {
 test "at dawn the notes tell right labels from wrong ones, and mark the true squares" {
   set_time_limit(2m)
   tab = open_game()
-  tab.click("Cross out")
-  tab.click("Bottle 2 as Fable: blank")
-  tab.click("Bottle 3 as Ash: blank")
+  cross(tab, 2, "Fable")
+  cross(tab, 3, "Ash")
   swapped = ["Fable", "Ash", "Gloam", "Echo", "Dusk", "Brine", "Cinder", "Hush"]
   label_all(tab, swapped)
   for i, name in swapped { expect tab.is_visible("Bottle {i + 1} as {name}: labeled") }
   expect tab.count(css(".wrong, .missed, .square small")) == 0
 
-  finish_night(tab, [])
+  hand_in_anyway(tab)
   for name in [
     "1 as Fable: labeled, wrong", "2 as Ash: labeled, wrong", "1 as Ash: blank, but true",
     "2 as Fable: crossed, but true", "3 as Ash: crossed",

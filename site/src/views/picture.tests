@@ -1,6 +1,6 @@
-import test_tabs { BrowserTab, TestColor, css, wait }
+import test_tabs { BrowserTab, css, wait }
 import ../paint/layout { course_of, levels }
-import ../steps {
+import ../helpers {
   dot, dot_west_pane, drop_color, finish_night, hue, inlet, open_game, release, true_labels,
   west_dishes,
 }

@@ -1,13 +1,12 @@
-import test_tabs { css }
-import ../steps { dot, label_all, open_game, tag, tags }
+import test_tabs
+import ../helpers { cross, dot, dots, label_all, open_game, tag, tags }
 
 with test_tabs
 
 test "going down a tag's list with the arrows leaves the other labels and the crosses alone" {
   tab = open_game()
   label_all(tab, ["Ash", "Brine", "Cinder"])
-  tab.click("Cross out")
-  tab.click("Bottle 4 as Ash: blank")
+  cross(tab, 4, "Ash")
   tab.focus(tag(4))
   for _ in 0..5 { tab.press("down") }
   expect tags(tab)[..3] == ["ash", "brine", "cinder"]
@@ -18,7 +17,7 @@ test "a number picks up its bottle just after a tag has been used" {
   tab = open_game()
   label_all(tab, ["Echo"])
   dot(tab, 0, [7])
-  expect tab.texts(css(".dotted")) == ["7"]
+  expect dots(tab) == "I: 7"
 }
 
 test "a tag is filled in by the arrows or a first letter, and then Enter" {

@@ -1,5 +1,6 @@
-// Steps that the page tests share.
+// What the page tests share: ways to play the game, and to read it back.
 import test_tabs { BrowserTab, TestColor, css, open_tab, role, wait }
+import ./rules/panes { channels, numeral }
 
 // A low frame rate keeps the tests quick.
 pub fn open_game(address: Str = "/", browser: Str = "tab") -> BrowserTab {
@@ -18,6 +19,23 @@ pub fn dot(tab: BrowserTab, dish: Int, numbers: [Int]) {
   }
 }
 
+// The dots of all three panes, as in "I: 1 5, IX: - 2". A dash is an empty ring before a dot.
+pub fn dots(tab: BrowserTab) -> Text {
+  rings = tab.texts(css(".inlet"))
+  expect tab.texts(css(".dotted")) == rings.filter(ring => ring != "")
+
+  var trays = List<Text>(), first = 0
+  for dish, channel in channels {
+    tray = rings[first..first + channel.width]
+    first += channel.width
+    last = tray.find_last_where(ring => ring != "") else continue
+    shown: List<Text> = tray[..last + 1].map(ring => if ring == "" { "-" } else { "{ring}" })
+    trays.push("{numeral(dish)}: {shown.join(" ")}")
+  }
+
+  trays.join(", ")
+}
+
 // On the first night, the bottles hold Ash, Fable, Gloam, Echo, Dusk, Brine, Cinder and Hush.
 //   I: Ash and Dusk turn red.
 //   II: Fable turns yellow with Ash, and then blue with Echo.
@@ -28,6 +46,7 @@ pub fn dot_west_pane(tab: BrowserTab) {
   dot(tab, 2, [8, 1, 6, 3])
 }
 
+pub const full_west_pane = "I: 1 5, II: 1 2 4, III: 8 1 6 3"
 pub const west_dishes: List<Text> = ["red liquid", "green liquid", "fizzing red Pearl"]
 
 // The outlooks of the west, middle and east panes, with "" where there's none.
@@ -88,18 +107,33 @@ pub fn marks(tab: BrowserTab) -> List<Text> {
     .map(name => "{name}")
 }
 
-// This is for labels that the page will question.
-pub fn finish_night(tab: BrowserTab, names: [Str]) {
-  label_all(tab, names)
+// These two are for labels that the page will question.
+pub fn hand_in_anyway(tab: BrowserTab) {
   tab.click("Hand in labels (8 of 8)")
   tab.click("Hand them in")
+}
+
+pub fn finish_night(tab: BrowserTab, names: [Str]) {
+  label_all(tab, names)
+  hand_in_anyway(tab)
+}
+
+pub fn seals(tab: BrowserTab) -> List<Text> { tab.texts(css(".earned b")) }
+
+pub fn square(number: Int, name: Str) -> Text {
+  css(".square[aria-label^='Bottle {number} as {name}']")
 }
 
 // Crosses out a square of the notes, or rubs out its cross.
 pub fn cross(tab: BrowserTab, number: Int, name: Str) {
   tab.click("Cross out")
-  tab.click(css(".square[aria-label^='Bottle {number} as {name}']"))
+  tab.click(square(number, name))
 }
+
+// The looks in the open forecast, as in "red liquid 4,320".
+pub fn looks(tab: BrowserTab) -> List<Text> { tab.texts(css(".looks label")) }
+
+pub fn choose(tab: BrowserTab, look: Str) { tab.click(css(".looks span", text: look)) }
 
 // The readings in the open dish or forecast, as in "Ash Dusk".
 pub fn readings(tab: BrowserTab) -> List<Text> { tab.texts(css(".readings tr:has(.row-link)")) }
