@@ -1,9 +1,10 @@
-// Undoing dots. The tests of undoing notes are in views/notebook.tests.
-import random
-import test_tabs { BoundingBox, BrowserTab, css, open_blank_tab, wait }
+// What Undo takes back, of the dots and of the notes. Where its button shows is tested in
+// views/undo_button.tests.
+import random { Rng }
+import test_tabs { BrowserTab, css, wait }
 import ./helpers {
-  cross, dot, dot_west_pane, dots, finish_night, full_west_pane, inlet, label, looks, marks,
-  open_game, outlooks, release, true_labels, west_dishes,
+  cross, dot, dot_west_pane, dots, finish_night, full_west_pane, inlet, label, label_all, looks,
+  marks, open_game, outlooks, release, seals, square, tag, tags, true_labels, west_dishes,
 }
 
 with test_tabs
@@ -66,6 +67,59 @@ test "one Undo brings back a wiped pane, and a reload keeps its dots but forgets
   expect dots(tab) == "{full_west_pane}, VI: 6 7" and tab.is_disabled("Undo")
 }
 
+test "Undo brings back peeled labels, and a reload keeps them but forgets the steps" {
+  set_time_limit(2m)
+  tab = open_game()
+  expect tab.is_disabled("Undo")
+  label_all(tab, true_labels)
+  cross(tab, 1, "Brine")
+  tab.click("Peel labels")
+  expect marks(tab) == ["1 as Brine: crossed"]
+
+  all_eight = true_labels.map(name => name.lower_ascii())
+  tab.click("Undo")
+  expect tags(tab) == all_eight and tab.is_visible("Bottle 1 as Brine: crossed")
+  tab.click("Undo")
+  expect tags(tab) == all_eight and tab.count(css(".crossed")) == 0
+  tab.reload()
+  expect tags(tab) == all_eight and tab.is_disabled("Undo")
+}
+
+test "one Undo takes back a whole reading, and leaves its pane spent" {
+  set_time_limit(2m)
+  tab = open_game()
+  dot(tab, 0, [1, 5])
+  release(tab, "west")
+  label_all(tab, ["Brine", "Ash"])
+  tab.click(css("#dish-0"))
+  expect tab.texts(css(".rehearsal span")) == ["Ash", "Dusk"]
+  tab.click("Pencil in this reading")
+  expect marks(tab) == ["1 as Ash: labeled", "5 as Dusk: labeled"]
+  tab.click("Undo")
+  expect marks(tab) == ["1 as Brine: labeled", "2 as Ash: labeled"]
+  expect tab.texts(css(".dishes b")) == ["red liquid"] and tab.is_disabled(inlet(0, 0))
+}
+
+test "Undo takes back a hint's marks, but not its price or a night that's been handed in" {
+  set_time_limit(2m)
+  tab = open_game()
+  dot(tab, 0, [1, 5])
+  release(tab, "west")
+  cross(tab, 1, "Ash")
+  cross(tab, 1, "Brine")
+  tab.click("Ask for a hint")
+  expect marks(tab) == ["Brine", "Echo", "Gloam", "Hush"].map(name => "1 as {name}: crossed")
+  tab.click("Undo")
+  expect marks(tab) == ["1 as Ash: crossed", "1 as Brine: crossed"]
+  expect not tab.has_text(css(".speech"), "I’ve marked it")
+
+  finish_night(tab, true_labels)
+  expect seals(tab) == ["Truth"] and tab.is_disabled("Undo")
+  handed_in = tab.stored(:local, "diary")
+  tab.press("ctrl+z")
+  expect tab.stored(:local, "diary") == handed_in
+}
+
 test "steps on the dots and on the notes are taken back in one order" {
   tab = open_game()
   dot(tab, 0, [1])
@@ -83,60 +137,13 @@ test "steps on the dots and on the notes are taken back in one order" {
   expect dots(tab) == "" and marks(tab) == []
 }
 
-test "Ctrl+Z waits for a forecast to close, and the forecast then follows the dots" {
-  set_time_limit(2m)
+test "Undo works when storage is full" {
   tab = open_game()
-  dot(tab, 0, [1, 5])
-  tab.click("Forecast for dish I")
+  label(tab, 1, "Ash")
+  tab.set_storage_full(true)
+  label(tab, 2, "Brine")
   tab.press("ctrl+z")
-  expect dots(tab) == "I: 1 5"
-  tab.click("Close")
-  tab.press("ctrl+z")
-  expect dots(tab) == "I: 1"
-  tab.click("Forecast for dish I")
-  expect looks(tab) == ["clear liquid 40,320"]
-}
-
-test "Ctrl+Z goes on working once it has removed the forecast button that had the focus" {
-  tab = open_game()
-  dot(tab, 5, [6])
-  dot(tab, 0, [1])
-  tab.focus("Forecast for dish I")
-  tab.press("ctrl+z")
-  tab.press("ctrl+z")
-  expect dots(tab) == ""
-}
-
-test "another tab's dot forgets the steps, and that tab's Undo takes it from both" {
-  set_time_limit(2m)
-  (tab, other) = (open_game(), open_game())
-  dot(tab, 0, [1, 5])
-  dot(other, 5, [6])
-  expect dots(tab) == "I: 1 5, VI: 6" and tab.is_disabled("Undo")
-  other.click("Undo")
-  expect dots(tab) == "I: 1 5" and dots(other) == "I: 1 5"
-  expect tab.is_disabled("Undo") and other.is_disabled("Undo")
-}
-
-test "Undo doesn't erase dots from another tab that this one hasn't heard of" {
-  (tab, other) = (open_game(), open_game(browser: "other"))
-  dot(tab, 0, [1])
-  dot(other, 0, [1, 5])
-  tab.store(:local, "diary", other.stored(:local, "diary"), is_heard: false)
-  if each(false, true) { dot(tab, 5, [6]) }
-  tab.click("Undo")
-  expect dots(tab) == "I: 1 5" and tab.is_disabled("Undo")
-}
-
-test "the steps outlast another night's dots, but not leaving for a night with the same ones" {
-  (tab, other) = (open_game(), open_game("/?night=2"))
-  dot(tab, 0, [1])
-  dot(other, 0, [1])
-  expect tab.is_enabled("Undo")
-  tab.click("Night 2")
-  expect dots(tab) == "I: 1" and tab.is_disabled("Undo")
-  tab.back()
-  expect dots(tab) == "I: 1" and tab.is_disabled("Undo")
+  expect marks(tab) == ["1 as Ash: labeled"] and tab.is_enabled("Undo")
 }
 
 test "a released pane leaves nothing to undo, while its drops run or after" {
@@ -179,153 +186,235 @@ test "Undo leaves the dots of a pane that another tab has released unheard" {
   expect dots(tab) == "I: 1 5" and tab.is_disabled(inlet(0, 0)) and tab.is_disabled("Undo")
 }
 
-const near_undo = css(".near-undo button")
-
-fn is_in_view(box: BoundingBox, width: Int, height: Int) -> Bool {
-  0.0 <= box.x <= F64(width) - box.width and 0.0 <= box.y <= F64(height) - box.height
-}
-
-test "a phone has the rings and an Undo in view together, which brings back a wiped pane" {
-  set_time_limit(2m)
-  (width, height) = each((390, 800), (360, 640), (844, 390))
+test "Ctrl+Z and Cmd+Z undo, even once the button that had the focus is disabled" {
   tab = open_game()
-  tab.resize(width, height)
-  expect tab.is_disabled(near_undo)
-  dot_west_pane(tab)
-  tab.tap("Wipe the west pane")
-
-  // Only a shorter screen has had to scroll to Wipe.
-  if height < 800 { tab.scroll_by(css("html"), 0.0, -1000.0) }
-  for box in tab.bounding_boxes(css(".pane-west .inlet")) + [tab.bounding_box(near_undo)] {
-    expect is_in_view(box, width, height)
-  }
-
-  tab.tap(near_undo)
-  expect dots(tab) == full_west_pane
+  label_all(tab, ["Ash", "Brine"])
+  tab.click("Peel labels")
+  tab.press("ctrl+shift+z")
+  tab.press("z")
+  expect marks(tab) == []
+  tab.press("ctrl+z")
+  expect marks(tab) == ["1 as Ash: labeled", "2 as Brine: labeled"]
+  tab.press("meta+z")
+  expect marks(tab) == ["1 as Ash: labeled"]
 }
 
-test "the Undo beside the panes stays for the last pane and after a release, and goes at dawn" {
+test "Ctrl+Z goes on working once it has removed the forecast button that had the focus" {
+  tab = open_game()
+  dot(tab, 5, [6])
+  dot(tab, 0, [1])
+  tab.focus("Forecast for dish I")
+  tab.press("ctrl+z")
+  tab.press("ctrl+z")
+  expect dots(tab) == ""
+}
+
+test "Ctrl+Z does nothing while a dialog or a menu is open" {
   set_time_limit(2m)
   tab = open_game()
-  tab.resize(1280, 800)
-  expect not tab.is_visible(near_undo)
-  tab.resize(390, 800)
-  label(tab, 1, "Ash")
-  dot(tab, 8, [1, 2, 3])
-  release(tab, "east")
-  expect is_in_view(tab.bounding_box(inlet(8, 2)), 390, 800)
-  expect is_in_view(tab.bounding_box(near_undo), 390, 800)
-  tab.tap(near_undo)
-  expect dots(tab) == "IX: 1 2 3" and marks(tab) == [] and tab.is_disabled(near_undo)
-  finish_night(tab, true_labels)
-  expect not tab.is_visible(near_undo)
-}
-
-// Buttons are larger on a touch screen.
-fn open_phone(width: Int, height: Int) -> BrowserTab {
-  tab = open_blank_tab()
-  tab.add_touch_screen()
-  tab.resize(width, height)
-  tab.visit("/")
-  tab.set_frame_rate(5)
-  tab
-}
-
-fn scroll_to_top(tab: BrowserTab) { tab.scroll_by(css("html"), 0.0, -5000.0) }
-
-// A finger lands on whatever is on top, where `tap` would look for a clear part of its target.
-fn tap_middle(tab: BrowserTab, target: Str) {
-  (box, page) = (tab.bounding_box(target), tab.bounding_box(css("body")))
-  (x, y) = (box.x + box.width / 2.0 - page.x, box.y + box.height / 2.0 - page.y)
-  tab.finger_down(css("body"), x, y)
-  tab.finger_up()
-}
-
-fn scroll_down_to(tab: BrowserTab, target: Str, height: Int) {
-  box = tab.bounding_box(target)
-  hidden = box.y + box.height - F64(height)
-  if hidden > 0.0 { tab.scroll_by(css("html"), 0.0, hidden.ceil()) }
-}
-
-test "a tap on the last forecast, as soon as it shows, opens it and takes back no dot" {
-  set_time_limit(2m)
-  (width, height) = each((375, 667), (360, 640), (412, 732), (844, 390), (1024, 690))
-  tab = open_phone(width, height)
-  dot(tab, 8, [1, 2, 3])
-  scroll_to_top(tab)
-  scroll_down_to(tab, css("#forecast-8 small"), height)
-  tap_middle(tab, css("#forecast-8 small"))
-  expect dots(tab) == "IX: 1 2 3" and tab.texts(css("dialog h2")) == ["Forecast for dish IX"]
-}
-
-test "on a very short screen, a tap on the last ring dots it, and Undo is in view to take that back" {
-  set_time_limit(2m)
-  tab = open_phone(568, 320)
-  dot(tab, 8, [1])
-  scroll_to_top(tab)
-  scroll_down_to(tab, inlet(8, 2), 320)
-  tap_middle(tab, inlet(8, 2))
-  expect dots(tab) == "IX: 1 - 1"
-  for target in [inlet(8, 0), inlet(8, 2), near_undo] {
-    expect is_in_view(tab.bounding_box(target), 568, 320)
-  }
-
-  tap_middle(tab, near_undo)
-  expect dots(tab) == "IX: 1"
-}
-
-// The panes are swiped, and only the part of them that's inside the casement shows.
-fn shown_parts(tab: BrowserTab, target: Str) -> List<BoundingBox> {
-  frame = tab.bounding_box(css(".casement"))
-  tab.bounding_boxes(target).filter(box => box.overlaps(frame)).map(box => {
-    (left, right) = (max(box.x, frame.x), min(box.x + box.width, frame.x + frame.width))
-    BoundingBox { ..box, x: left, width: right - left }
-  })
-}
-
-// The rings and dishes take taps well beyond their outlines, so all of the glass counts.
-fn expect_undo_to_be_clear(tab: BrowserTab, width: Int, height: Int) {
-  undos = tab.bounding_boxes(css("button", text: "Undo"))
-  controls = shown_parts(tab, css(".glazing, .casement button"))
-    + tab.bounding_boxes(css(":is(a, button):not(.casement *)"))
-  for undo in undos { expect controls.filter(box => box.overlaps(undo)) == [undo] }
-
-  if shown_parts(tab, css(".inlet")).any(ring => is_in_view(ring, width, height)) {
-    expect undos.any(
-      undo => is_in_view(
-        BoundingBox { ..undo, y: undo.y + undo.height / 2.0, height: 0.0 },
-        width,
-        height,
-      )
-    )
-  }
-}
-
-// There's a width from each of the page's layouts, and the height and the swipes are drawn.
-test "at any size and scroll, Undo lies over nothing that takes a tap, and shows if a ring does" {
-  set_time_limit(4m)
-  seed = each(0..4)
-  var rng = random.new(seed)
-  tab = if seed % 2 == 0 { open_phone(390, 800) } else { open_game() }
-  dot(tab, 2, [1, 5])
+  dot(tab, 0, [1, 5])
   release(tab, "west")
-  for dish in [5, 8] { dot(tab, dish, [1, 2]) }
-
-  for (narrowest, widest) in [(320, 416), (416, 704), (704, 1056), (1056, 2560)] {
-    for (shortest, tallest) in [(240, 340), (340, 600), (600, 1100)] {
-      width = narrowest + rng.below(widest - narrowest)
-      height = shortest + rng.below(tallest - shortest)
-      tab.resize(width, height)
-      tab.scroll_by(css(".casement"), F64(rng.below(2000) - 1000), 0.0)
-      scroll_to_top(tab)
-
-      // A step is shorter than Undo and the smallest button together, so it skips no overlap.
-      loop {
-        expect_undo_to_be_clear(tab, width, height)
-        panes = tab.bounding_box(css(".casement"))
-        tab.scroll_by(css("html"), 0.0, 45.0)
-        if panes.y + panes.height < 0.0 or tab.bounding_box(css(".casement")) == panes { break }
-      }
-    }
+  label_all(tab, true_labels)
+  saved = tab.stored(:local, "diary")
+  for opener in ["How to play", css("#dish-0"), "Hand in labels (8 of 8)", tag(3)] {
+    tab.click(opener)
+    tab.press("ctrl+z")
+    tab.press("meta+z")
+    expect tab.stored(:local, "diary") == saved
+    tab.press("escape")
   }
+
+  tab.press("ctrl+z")
+  expect tab.is_visible("Hand in labels (7 of 8)")
+}
+
+test "Ctrl+Z waits for a forecast to close, and the forecast then follows the dots" {
+  set_time_limit(2m)
+  tab = open_game()
+  dot(tab, 0, [1, 5])
+  tab.click("Forecast for dish I")
+  tab.press("ctrl+z")
+  expect dots(tab) == "I: 1 5"
+  tab.click("Close")
+  tab.press("ctrl+z")
+  expect dots(tab) == "I: 1"
+  tab.click("Forecast for dish I")
+  expect looks(tab) == ["clear liquid 40,320"]
+}
+
+test "another tab's dot forgets the steps, and that tab's Undo takes it from both" {
+  set_time_limit(2m)
+  (tab, other) = (open_game(), open_game())
+  dot(tab, 0, [1, 5])
+  dot(other, 5, [6])
+  expect dots(tab) == "I: 1 5, VI: 6" and tab.is_disabled("Undo")
+  other.click("Undo")
+  expect dots(tab) == "I: 1 5" and dots(other) == "I: 1 5"
+  expect tab.is_disabled("Undo") and other.is_disabled("Undo")
+}
+
+test "the steps outlast another tab's notes on another night, but not a change that it takes back" {
+  (tab, other) = (open_game(), open_game("/?night=2"))
+  label(tab, 1, "Ash")
+  label(other, 2, "Brine")
+  expect tab.is_enabled("Undo")
+  other.click("Night 1")
+  tab.hide()
+  label(other, 2, "Brine")
+  other.click("Undo")
+  tab.show()
+  expect marks(tab) == ["1 as Ash: labeled"] and tab.is_disabled("Undo")
+}
+
+test "the steps outlast another night's dots, but not leaving for a night with the same ones" {
+  (tab, other) = (open_game(), open_game("/?night=2"))
+  dot(tab, 0, [1])
+  dot(other, 0, [1])
+  expect tab.is_enabled("Undo")
+  tab.click("Night 2")
+  expect dots(tab) == "I: 1" and tab.is_disabled("Undo")
+  tab.back()
+  expect dots(tab) == "I: 1" and tab.is_disabled("Undo")
+}
+
+test "the steps are forgotten on leaving the night, even for one with the same notes" {
+  tab = open_game()
+  label(tab, 1, "Ash")
+  tab.click("Peel labels")
+  tab.click("Night 2")
+  expect tab.is_disabled("Undo")
+  tab.back()
+  expect tab.is_disabled("Undo")
+}
+
+test "Undo doesn't erase dots from another tab that this one hasn't heard of" {
+  (tab, other) = (open_game(), open_game(browser: "other"))
+  dot(tab, 0, [1])
+  dot(other, 0, [1, 5])
+  tab.store(:local, "diary", other.stored(:local, "diary"), is_heard: false)
+  if each(false, true) { dot(tab, 5, [6]) }
+  tab.click("Undo")
+  expect dots(tab) == "I: 1 5" and tab.is_disabled("Undo")
+}
+
+test "Undo doesn't erase notes from another tab that this one hasn't heard of" {
+  tab = open_game()
+  label(tab, 2, "Brine")
+  elsewhere = tab.stored(:local, "diary") else panic("a game was played")
+  tab.click("Peel labels")
+  label(tab, 1, "Ash")
+  tab.store(:local, "diary", elsewhere, is_heard: false)
+  if each(false, true) { label(tab, 3, "Cinder") }
+  tab.click("Undo")
+  expect marks(tab) == ["2 as Brine: labeled"] and tab.is_disabled("Undo")
+}
+
+type Action =
+  | square(number: Int, name: Int, is_cross: Bool)
+  | tag(number: Int, name: Int)
+  | peel
+  | reading
+  | hint
+  | groove
+  | undo
+  | tag_elsewhere(number: Int, name: Int)
+  | groove_elsewhere
+
+// With so few bottles and names, the actions often overwrite each other's marks, or change nothing.
+fn draw_action(edit rng: Rng) -> Action {
+  (number, name) = (rng.below(3) + 1, rng.below(3))
+  choices: List<Action> = [
+    :square(number, name, false),
+    :square(number, name, true),
+    :tag(number, name),
+    :peel,
+    :reading,
+    :hint,
+    :groove,
+    :undo,
+    :tag_elsewhere(number, name),
+    :groove_elsewhere,
+  ]
+
+  choices[rng.below(choices.size)]
+}
+
+fn take_action(tab: BrowserTab, other: BrowserTab, action: Action) {
+  match action {
+    :square(number, name, is_cross) => {
+      tab.click(if is_cross { "Cross out" } else { "Label" })
+      tab.click(square(number, true_labels[name]))
+    }
+    :tag(number, name) => label(tab, number, true_labels[name])
+    :peel => if tab.is_enabled("Peel labels") { tab.click("Peel labels") }
+    :reading => {
+      tab.click(css("#dish-0"))
+      tab.click("Pencil in this reading")
+    }
+    :hint => tab.click("Ask for a hint")
+    :groove => tab.click(inlet(3, 0))
+    :undo => tab.press("ctrl+z")
+    :tag_elsewhere(number, name) => label(other, number, true_labels[name])
+    :groove_elsewhere => other.click(inlet(3, 1))
+  }
+}
+
+fn marks_and_dots(tab: BrowserTab) -> (List<Text>, Text) { (marks(tab), dots(tab)) }
+
+// The model is a list of what the grid and the rings showed before each action that changed them.
+fn expect_undo_to_retrace(actions: [Action]) {
+  (tab, other) = (open_game(), open_game())
+  dot(tab, 0, [1, 2])
+  tab.click("Release the west pane")
+  tab.reload()
+
+  var earlier = List<(List<Text>, Text)>()
+  for action in actions {
+    before = marks_and_dots(tab)
+    take_action(tab, other, action)
+    if action is :undo {
+      expect marks_and_dots(tab) == (earlier.pop() else before)
+    } else if marks_and_dots(tab) != before {
+      is_elsewhere = action is :tag_elsewhere(_, _) | :groove_elsewhere
+      if is_elsewhere { earlier.clear() } else { earlier.push(before) }
+    }
+
+    expect tab.is_disabled("Undo") == earlier.is_empty()
+  }
+
+  for before in reverse earlier {
+    tab.click("Undo")
+    expect marks_and_dots(tab) == before
+  }
+
+  expect tab.is_disabled("Undo")
+}
+
+test "whatever is done to the notes and dots, Undo goes back through all that they were" {
+  set_time_limit(2m)
+  var rng = random.new(each(0..4))
+  expect_undo_to_retrace(List.filled_by(16, _ => draw_action(edit rng)))
+}
+
+test "Undo goes back through one action of each kind, and skips those that changed no mark" {
+  set_time_limit(2m)
+  expect_undo_to_retrace([
+    :tag(3, 0),
+    :tag_elsewhere(3, 1),
+    :undo,
+    :groove,
+    :groove_elsewhere,
+    :undo,
+    :square(1, 0, true),
+    :tag(2, 2),
+    :tag(2, 2),
+    :groove,
+    :hint,
+    :reading,
+    :reading,
+    :undo,
+    :square(3, 2, false),
+    :tag_elsewhere(3, 2),
+    :peel,
+  ])
 }
