@@ -6,6 +6,7 @@ import ./helpers {
   cross, dot, dot_west_pane, dots, finish_night, full_west_pane, inlet, label, label_all, looks,
   marks, open_game, outlooks, release, seals, square, tag, tags, true_labels, west_dishes,
 }
+import ./rules/panes { numeral }
 
 with test_tabs
 
@@ -186,7 +187,7 @@ test "Undo leaves the dots of a pane that another tab has released unheard" {
   expect dots(tab) == "I: 1 5" and tab.is_disabled(inlet(0, 0)) and tab.is_disabled("Undo")
 }
 
-test "Ctrl+Z and Cmd+Z undo, even once the button that had the focus is disabled" {
+test "Ctrl+Z and Cmd+Z undo, even once the button that had the focus is disabled or gone" {
   tab = open_game()
   label_all(tab, ["Ash", "Brine"])
   tab.click("Peel labels")
@@ -197,10 +198,7 @@ test "Ctrl+Z and Cmd+Z undo, even once the button that had the focus is disabled
   expect marks(tab) == ["1 as Ash: labeled", "2 as Brine: labeled"]
   tab.press("meta+z")
   expect marks(tab) == ["1 as Ash: labeled"]
-}
 
-test "Ctrl+Z goes on working once it has removed the forecast button that had the focus" {
-  tab = open_game()
   dot(tab, 5, [6])
   dot(tab, 0, [1])
   tab.focus("Forecast for dish I")
@@ -209,104 +207,108 @@ test "Ctrl+Z goes on working once it has removed the forecast button that had th
   expect dots(tab) == ""
 }
 
-test "Ctrl+Z does nothing while a dialog or a menu is open" {
+test "Ctrl+Z waits for a dialog or a menu to close, and a forecast then follows the dots" {
   set_time_limit(2m)
   tab = open_game()
   dot(tab, 0, [1, 5])
   release(tab, "west")
   label_all(tab, true_labels)
+  dot(tab, 5, [6, 7])
   saved = tab.stored(:local, "diary")
-  for opener in ["How to play", css("#dish-0"), "Hand in labels (8 of 8)", tag(3)] {
+  for opener in [
+    "How to play",
+    css("#dish-0"),
+    "Hand in labels (8 of 8)",
+    tag(3),
+    "Forecast for dish VI",
+  ] {
     tab.click(opener)
     tab.press("ctrl+z")
     tab.press("meta+z")
-    expect tab.stored(:local, "diary") == saved
+    expect tab.stored(:local, "diary") == saved and dots(tab) == "I: 1 5, VI: 6 7"
     tab.press("escape")
   }
 
   tab.press("ctrl+z")
+  expect dots(tab) == "I: 1 5, VI: 6"
+  tab.click("Forecast for dish VI")
+  expect looks(tab) == ["clear liquid 4,320"]
+  tab.click("Close")
+  tab.press("ctrl+z")
+  tab.press("ctrl+z")
   expect tab.is_visible("Hand in labels (7 of 8)")
 }
 
-test "Ctrl+Z waits for a forecast to close, and the forecast then follows the dots" {
-  set_time_limit(2m)
-  tab = open_game()
-  dot(tab, 0, [1, 5])
-  tab.click("Forecast for dish I")
-  tab.press("ctrl+z")
-  expect dots(tab) == "I: 1 5"
-  tab.click("Close")
-  tab.press("ctrl+z")
-  expect dots(tab) == "I: 1"
-  tab.click("Forecast for dish I")
-  expect looks(tab) == ["clear liquid 40,320"]
+// The next tests are each run with steps on the dots, and with steps on the notes.
+type Surface = rings | notes
+
+// Each bottle has a ring and a label of its own, so no step overwrites another's.
+fn step_with(tab: BrowserTab, surface: Surface, number: Int) {
+  match surface {
+    :rings => dot(tab, number - 1, [number])
+    :notes => label(tab, number, true_labels[number - 1])
+  }
 }
 
-test "another tab's dot forgets the steps, and that tab's Undo takes it from both" {
+fn expect_steps_with(tab: BrowserTab, surface: Surface, numbers: [Int]) {
+  dotted = numbers.map(number => "{numeral(number - 1)}: {number}").join(", ")
+  labeled = numbers.map(number => "{number} as {true_labels[number - 1]}: labeled")
+  match surface {
+    :rings => expect dots(tab) == dotted and marks(tab) == []
+    :notes => expect dots(tab) == "" and marks(tab) == labeled
+  }
+}
+
+test "another tab's step forgets this one's, even once that tab's Undo has taken it from both" {
   set_time_limit(2m)
+  (surface, is_hidden) = (each(Surface.all), each(false, true))
   (tab, other) = (open_game(), open_game())
-  dot(tab, 0, [1, 5])
-  dot(other, 5, [6])
-  expect dots(tab) == "I: 1 5, VI: 6" and tab.is_disabled("Undo")
+  for number in [1, 2] { step_with(tab, surface, number) }
+
+  if is_hidden { tab.hide() }
+  step_with(other, surface, 6)
+  if not is_hidden {
+    expect_steps_with(tab, surface, [1, 2, 6])
+    expect tab.is_disabled("Undo")
+  }
+
   other.click("Undo")
-  expect dots(tab) == "I: 1 5" and dots(other) == "I: 1 5"
-  expect tab.is_disabled("Undo") and other.is_disabled("Undo")
+  if is_hidden { tab.show() }
+  for shown in [tab, other] {
+    expect_steps_with(shown, surface, [1, 2])
+    expect shown.is_disabled("Undo")
+  }
 }
 
-test "the steps outlast another tab's notes on another night, but not a change that it takes back" {
+test "the steps outlast another tab's on another night, but not leaving for a night that's alike" {
+  surface = each(Surface.all)
   (tab, other) = (open_game(), open_game("/?night=2"))
-  label(tab, 1, "Ash")
-  label(other, 2, "Brine")
+  step_with(tab, surface, 1)
+  step_with(other, surface, 2)
   expect tab.is_enabled("Undo")
-  other.click("Night 1")
-  tab.hide()
-  label(other, 2, "Brine")
   other.click("Undo")
-  tab.show()
-  expect marks(tab) == ["1 as Ash: labeled"] and tab.is_disabled("Undo")
-}
-
-test "the steps outlast another night's dots, but not leaving for a night with the same ones" {
-  (tab, other) = (open_game(), open_game("/?night=2"))
-  dot(tab, 0, [1])
-  dot(other, 0, [1])
+  step_with(other, surface, 1)
   expect tab.is_enabled("Undo")
   tab.click("Night 2")
-  expect dots(tab) == "I: 1" and tab.is_disabled("Undo")
-  tab.back()
-  expect dots(tab) == "I: 1" and tab.is_disabled("Undo")
-}
-
-test "the steps are forgotten on leaving the night, even for one with the same notes" {
-  tab = open_game()
-  label(tab, 1, "Ash")
-  tab.click("Peel labels")
-  tab.click("Night 2")
+  expect_steps_with(tab, surface, [1])
   expect tab.is_disabled("Undo")
   tab.back()
+  expect_steps_with(tab, surface, [1])
   expect tab.is_disabled("Undo")
 }
 
-test "Undo doesn't erase dots from another tab that this one hasn't heard of" {
+test "Undo doesn't erase another tab's step that this one hasn't heard of" {
+  (surface, steps_again) = (each(Surface.all), each(false, true))
+  elsewhere: List<Int> = each([1, 2], [2])
   (tab, other) = (open_game(), open_game(browser: "other"))
-  dot(tab, 0, [1])
-  dot(other, 0, [1, 5])
-  tab.store(:local, "diary", other.stored(:local, "diary"), is_heard: false)
-  if each(false, true) { dot(tab, 5, [6]) }
-  tab.click("Undo")
-  expect dots(tab) == "I: 1 5" and tab.is_disabled("Undo")
-}
+  step_with(tab, surface, 1)
+  for number in elsewhere { step_with(other, surface, number) }
 
-test "Undo doesn't erase notes from another tab that this one hasn't heard of" {
-  tab = open_game()
-  label(tab, 2, "Brine")
-  elsewhere = tab.stored(:local, "diary") else panic("a game was played")
-  tab.click("Peel labels")
-  label(tab, 1, "Ash")
-  tab.store(:local, "diary", elsewhere, is_heard: false)
-  if each(false, true) { label(tab, 3, "Cinder") }
+  tab.store(:local, "diary", other.stored(:local, "diary"), is_heard: false)
+  if steps_again { step_with(tab, surface, 6) }
   tab.click("Undo")
-  expect marks(tab) == ["2 as Brine: labeled"] and tab.is_disabled("Undo")
+  expect_steps_with(tab, surface, elsewhere)
+  expect tab.is_disabled("Undo")
 }
 
 type Action =
