@@ -2,7 +2,7 @@
 // bottle in common. Above dish II, one makes Pearl and then turns red, and the other turns red
 // first.
 import test_tabs { BrowserTab, css, wait }
-import ./chimes { Speaker }
+import ./chimes { SilentSpeaker, Speaker, listen_to }
 import ./paint/layout { course_of }
 import ./helpers { dot, drop_color, finish_night, label_all, open_game, true_labels }
 
@@ -139,47 +139,15 @@ test "what's painted as the drops run doesn't depend on how they react under the
   })
 }
 
-data SilentSpeaker {}
-
-SilentSpeaker is Speaker {
-  fn strike(self, _frequency: F64, _delay_seconds: F64) {}
-}
-
-// Releases the west pane, and gives each note's pitch, with the frame and the delay that it had.
-fn listen_to_west_pane(tab: BrowserTab) -> List<Text> {
-  var heard = List<Text>()
-  start = Speaker.strike.calls.size
-  start_west_pane(tab)
-  for frame in 0..30 {
-    for call in Speaker.strike.calls[start + heard.size..] {
-      heard.push("{frame} {call.args.frequency.to_fixed(0)} {call.args.delay_seconds.to_fixed(2)}")
-    }
-
-    wait(200ms)
-  }
-
-  heard
-}
-
 test "the notes that sound as the drops run don't depend on how they react under the frost"
     with Speaker = SilentSpeaker {} {
   set_time_limit(2m)
   expect_same_with_either_shelf(tab => {
-    heard = listen_to_west_pane(tab)
+    heard = listen_to(() => start_west_pane(tab))
 
     // There's one for each of five dots and three stages, and a chord of three for the landing.
     expect heard.size == 11
     finish_night(tab, true_labels)
     heard
   })
-}
-
-test "with the sound off, no note sounds" with Speaker = SilentSpeaker {} {
-  set_time_limit(2m)
-  tab = open_game()
-  tab.click("Sound")
-  expect listen_to_west_pane(tab) == [] and tab.count(css(".dishes b")) == 2
-  tab.click("Sound")
-  dot(tab, 3, [1])
-  expect Speaker.strike.calls.size == 1
 }

@@ -1,7 +1,10 @@
 // Where the Undo beside the panes shows. What it takes back is tested in ../undo.tests.
 import random
 import test_tabs { BoundingBox, BrowserTab, css, open_blank_tab }
-import ../helpers { dot, dot_west_pane, dots, finish_night, full_west_pane, inlet, label, marks, open_game, release, true_labels }
+import ../helpers {
+  dot, dot_west_pane, dots, finish_night, full_west_pane, inlet, label, marks, open_game, release,
+  true_labels,
+}
 
 with test_tabs
 

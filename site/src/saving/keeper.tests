@@ -1,8 +1,8 @@
 // Moves that were made while the storage was full.
 import random
 import test_tabs { BrowserTab }
-import ./helpers { dot, dots, open_game }
-import ./rules/panes { numeral }
+import ../helpers { dot, dots, open_game }
+import ../rules/panes { numeral }
 
 with test_tabs
 
@@ -124,9 +124,9 @@ test "unsaved moves outlast a save that's cleared or damaged, even if another ta
   expect dots(tab) == if is_replaced { "I: 3" } else { "" }
 }
 
-type Step =
+type Turn =
   | dot(tab: Int, dish: Int, number: Int, has_room: Bool)
-  | turn_night(tab: Int)
+  | change_night(tab: Int)
   | reload(tab: Int)
 
 // The dot on the first ring above each of the west pane's dishes, or "" for none.
@@ -142,13 +142,13 @@ fn as_dots(rings: Rings) -> Text {
 // What one tab should show: its night, and the nights that it has changed and couldn't save.
 data ModelTab { night: Int = 0, unsaved: [Rings?; 2] = [none; 2], is_warned: Bool = false }
 
-fn expect_to_follow_model(steps: [Step]) {
+fn expect_to_follow_model(turns: [Turn]) {
   tabs = [open_game("/?night=1"), open_game("/?night=1"), open_game("/?night=1")]
   var models = List.filled(3, ModelTab {})
   var saved: List<Rings> = [["", "", ""], ["", "", ""]]
   var last_played: Int? = none
-  for step in steps {
-    match step {
+  for turn in turns {
+    match turn {
       :dot(i, dish, number, has_room) => {
         tabs[i].set_storage_full(not has_room)
         dot(tabs[i], dish, [number])
@@ -173,7 +173,7 @@ fn expect_to_follow_model(steps: [Step]) {
           }
         }
       }
-      :turn_night(i) => {
+      :change_night(i) => {
         models[i].night = 1 - models[i].night
         tabs[i].click("Night {models[i].night + 1}")
       }
@@ -200,8 +200,8 @@ test "however three tabs take turns, each saves when it can, and none erases wha
   var rng = random.new(each(0..4))
   expect_to_follow_model(List.filled_by(30, _ => {
     (tab, kind) = (rng.below(3), rng.below(12))
-    if kind == 0 { return Step.reload(tab) }
-    if kind <= 3 { return Step.turn_night(tab) }
-    Step.dot(tab, rng.below(3), rng.below(2) + 1, kind <= 7)
+    if kind == 0 { return Turn.reload(tab) }
+    if kind <= 3 { return Turn.change_night(tab) }
+    Turn.dot(tab, rng.below(3), rng.below(2) + 1, kind <= 7)
   }))
 }
