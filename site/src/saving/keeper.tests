@@ -107,6 +107,15 @@ test "Undo keeps its steps through another night's save, and never goes back pas
   expect dots(tab) == "I: 3"
 }
 
+test "Undo forgets its unsaved steps once they're dropped, even if another tab makes the same ones" {
+  (tab, other) = (open_game(), open_game())
+  dot_unsaved(tab, 0, [1])
+  expect tab.is_enabled("Undo")
+  dot(other, 0, [3])
+  dot(other, 0, [1])
+  expect dots(tab) == "I: 1" and tab.is_disabled("Undo")
+}
+
 test "unsaved moves outlast a save that's cleared or damaged, even if another tab starts afresh" {
   set_time_limit(2m)
   (left, is_replaced) = (each(none, some("damaged")), each(false, true))

@@ -66,6 +66,20 @@ test "a loss that's been dismissed isn't announced again, but the next one is" {
   }
 }
 
+test "a loss that another tab has dismissed unheard isn't announced again by this one's first move" {
+  (tab, other) = (open_game(), open_game(browser: "other"))
+  for damaged in [tab, other] {
+    damaged.store(:local, "diary", "damaged")
+    damaged.reload()
+  }
+
+  other.click("Dismiss")
+  tab.store(:local, "diary", other.stored(:local, "diary"), is_heard: false)
+  expect tab.is_visible(lost)
+  dot(tab, 0, [1])
+  expect not tab.is_visible(lost)
+}
+
 test "the game can be played when storage is damaged or full" {
   tab = open_game()
   tab.store(:local, "diary", `{"games": [[1, {"dots": 7}]]}`)
