@@ -17,26 +17,26 @@ task forget_steps {
 }
 
 // Forgets the steps if another tab has changed the dots or the notes.
-pub fn catch_up() { @steps.catch_up(@current.draft()) }
+pub fn catch_up() { @steps.catch_up(@current.snapshot()) }
 
 // The moves are one action, so they're one step for Undo. That starts from the game that they were
 // made in, which may be newer than the one that this tab was showing.
 pub fn play(moves: [Move]) {
   before = diary.change_game(address.night_number, game => {
-    unplayed = game.draft()
+    unplayed = game.snapshot()
     for move in moves { game.play(move) }
 
     unplayed
   })
 
-  @steps.record(before, @current.draft())
+  @steps.record(before, @current.snapshot())
 }
 
 pub fn undo() {
   // A tab that was frozen may not have heard that the game has changed.
   diary.read_again()
-  draft = @steps.undo(@current) else return
-  diary.change_game(address.night_number, game => game.play(:restore(draft)))
+  snapshot = @steps.undo(@current) else return
+  diary.change_game(address.night_number, game => game.play(:restore(snapshot)))
 }
 
 // Returns false, with nothing handed in, if the saved game is no longer the one that was agreed to.

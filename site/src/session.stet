@@ -40,19 +40,21 @@ live landed_panes = Pane.all.filter(
 )
 
 pub live found = sight.clues_found(@tonight, @current, @landed_panes)
-pub live revealed = sight.answer(@tonight, @current)
+pub live revealed = sight.revealed_shelf(@tonight, @current)
 pub live solutions = clues.solutions(@tonight.book, @found)
 pub live is_running = @flows.any(flow => not flow.has_landed())
 
-// The cat's last answer, with the game that it left and the clues that it went by. It's out of date
+// A reply of the cat's, with the game that it left and the clues that it went by. It's out of date
 // once either has changed.
-var answer: (Text, Game, List<Clue>)? = none
+data SpokenReply { sentence: Text, game: Game, found: List<Clue> }
+
+var last_reply: SpokenReply? = none
 
 task leave_old_night {
   restart on address.night_number
 
   @flows = [Flow.finished(); 3]
-  @answer = none
+  @last_reply = none
 }
 
 task run_drops {
@@ -96,15 +98,15 @@ pub fn pencil_in(labels: Labels) {
 }
 
 pub fn ask_cat() {
-  given = hints.answer(@solutions, @current.notes)
-  sentence = words.tell_answer(given, @current.notes)
-  if given is :hint(hint) { play(:take_hint(hint)) }
-  @answer = (sentence, @current, @found)
+  reply = hints.reply(@solutions, @current.notes)
+  sentence = words.tell_reply(reply, @current.notes)
+  if reply is :hint(hint) { play(:take_hint(hint)) }
+  @last_reply = SpokenReply { sentence, game: @current, found: @found }
 }
 
-pub fn latest_hint() -> Text? {
-  (sentence, game, known) = try @answer
-  if game == @current and known == @found { sentence } else { none }
+pub fn standing_reply() -> Text? {
+  spoken = try @last_reply
+  if spoken.game == @current and spoken.found == @found { spoken.sentence } else { none }
 }
 
 // Once the frost has melted, the panes run again with every meeting in view.

@@ -3,7 +3,7 @@ import ./rules/book { Book }
 import ./rules/channel { Cascade, Stage }
 import ./rules/drop { Look }
 import ./rules/forecast { Chance, Outlook }
-import ./rules/hints { Answer, Hint }
+import ./rules/hints { Hint, Reply }
 import ./rules/notes { Notes }
 import ./rules/substance { Essence }
 
@@ -63,8 +63,8 @@ pub fn tell_outlook(outlook: Outlook) -> Text {
   }
 }
 
-pub fn tell_answer(answer: Answer, notes: Notes) -> Text {
-  match answer {
+pub fn tell_reply(reply: Reply, notes: Notes) -> Text {
+  match reply {
     :hint(given) => tell_hint(given, notes)
     :clash => "Your notes can’t all be right, but the dishes don’t say which is wrong. I won’t count that as a hint."
     :nothing_to_add => "I have nothing to add to your notes, so I won’t count that as a hint."

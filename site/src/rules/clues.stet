@@ -1,5 +1,5 @@
 // What the dishes say about the bottles. Only `pour` sees the shelf, so nothing that's deduced here
-// can come from a peek at the answer.
+// can come from a peek in the bottles.
 import ./book { Book, Reaction }
 import ./channel { Cascade, Row, most_grooves }
 import ./drop { Drop, Look }

@@ -12,8 +12,8 @@ pub type Dots = [Bottle?; most_grooves]
 
 const no_dots: Dots = [none; most_grooves]
 
-// The part of a game that Undo works on.
-pub data Draft { dots: [Dots; dish_count], notes: Notes }
+// A game's dots and notes at one moment, which is all that Undo works on.
+pub data Snapshot { dots: [Dots; dish_count], notes: Notes }
 
 pub type Move =
   | dot(dish: Dish, groove: Groove, bottle: Bottle?)
@@ -22,7 +22,7 @@ pub type Move =
   | mark(bottle: Bottle, essence: Essence, mark: Mark)
   | peel_labels
   | take_hint(Hint)
-  | restore(Draft)
+  | restore(Snapshot)
   | hand_in(agreed: Game)
 
 pub type Game {
@@ -58,21 +58,22 @@ pub fn Game.can_release(self, pane: Pane) -> Bool {
 
 pub fn Game.can_hand_in(self) -> Bool { @notes.label_count() == bottle_count }
 
-pub fn Game.draft(self) -> Draft { Draft { dots: @dots, notes: @notes } }
+pub fn Game.snapshot(self) -> Snapshot { Snapshot { dots: @dots, notes: @notes } }
 
-// As much of an earlier draft as can come back, since a pane that's been released keeps its dots.
-pub fn Game.restorable(self, earlier: Draft) -> Draft {
+// As much of an earlier snapshot as can come back, since a pane that's been released keeps its
+// dots.
+pub fn Game.restorable(self, earlier: Snapshot) -> Snapshot {
   claim result.notes == earlier.notes
   claim every dish: Dish {
     result.dots[dish] == if @is_spent(pane_of(dish)) { @dots[dish] } else { earlier.dots[dish] }
   }
 
-  var draft = earlier
+  var snapshot = earlier
   for dish in 0..dish_count {
-    if @is_spent(pane_of(dish)) { draft.dots[dish] = @dots[dish] }
+    if @is_spent(pane_of(dish)) { snapshot.dots[dish] = @dots[dish] }
   }
 
-  draft
+  snapshot
 }
 
 // A move that isn't allowed does nothing.

@@ -8,7 +8,7 @@ import ./substance { Essence, essences }
 pub data Hint { bottle: Bottle, possible: List<Essence> }
 
 // In a clash the notes can't all be right, though each bottle's could be.
-pub type Answer = hint(Hint) | clash | nothing_to_add
+pub type Reply = hint(Hint) | clash | nothing_to_add
 
 // The essences that a bottle has in some list of labels, alphabetically.
 pub fn essences_of(bottle: Bottle, listed: [Labels]) -> List<Essence> {
@@ -62,7 +62,7 @@ spec fn bears_out(labels: Labels, notes: Notes) -> Bool {
   }
 }
 
-pub fn answer(solutions: [Labels], notes: Notes) -> Answer {
+pub fn reply(solutions: [Labels], notes: Notes) -> Reply {
   // A hint never rules out an essence that's still possible, and never offers one that isn't.
   claim if result is :hint(hint) {
     every essence in essences {
@@ -91,7 +91,7 @@ pub fn answer(solutions: [Labels], notes: Notes) -> Answer {
 // bottle really holds.
 pub proof fn the_cat_never_lies(night: Night, found: [Clue], notes: Notes, hint: Hint) {
   require every clue in found { observe(night, clue.dish, clue.dots) == clue }
-  require answer(clues.solutions(night.book, found), notes) == Answer.hint(hint)
+  require reply(clues.solutions(night.book, found), notes) == Reply.hint(hint)
 
   claim hint.possible.has(night.shelf.contents[hint.bottle])
 

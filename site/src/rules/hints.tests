@@ -5,20 +5,20 @@ const swapped: Labels = [:brine, :ash, :cinder, :dusk, :echo, :fable, :gloam, :h
 
 test "a certain bottle is named before a doubtful one, and a mistake before either" {
   var notes = Notes()
-  expect answer([in_order, swapped], notes) == :hint(Hint { bottle: 2, possible: [:cinder] })
+  expect reply([in_order, swapped], notes) == :hint(Hint { bottle: 2, possible: [:cinder] })
   notes.set_mark(1, :hush, :labeled)
-  expect answer([in_order, swapped], notes) == :hint(Hint { bottle: 1, possible: [:ash, :brine] })
+  expect reply([in_order, swapped], notes) == :hint(Hint { bottle: 1, possible: [:ash, :brine] })
 }
 
 test "from any notes, eight hints say all that's known" (marks: List<(Bottle, Essence, Mark)>) {
   var notes = Notes()
   for (bottle, essence, mark) in marks { notes.set_mark(bottle, essence, mark) }
   for _ in 0..8 {
-    :hint(hint) = answer([in_order, swapped], notes) else break
+    :hint(hint) = reply([in_order, swapped], notes) else break
     hint.write_in(edit notes)
   }
 
-  expect answer([in_order, swapped], notes) is not :hint(_)
+  expect reply([in_order, swapped], notes) is not :hint(_)
   expect notes.labels[2..] == in_order[2..]
 }
 
@@ -26,7 +26,7 @@ test "a cross and a label that could each be right can still clash" {
   var notes = Notes()
   for bottle in 2..8 { notes.set_mark(bottle, essences[bottle], :labeled) }
   notes.set_mark(0, :ash, :labeled)
-  expect answer([in_order, swapped], notes) == :nothing_to_add
+  expect reply([in_order, swapped], notes) == :nothing_to_add
   notes.set_mark(1, :brine, :crossed)
-  expect answer([in_order, swapped], notes) == :clash
+  expect reply([in_order, swapped], notes) == :clash
 }

@@ -45,7 +45,7 @@ pub fn glimpse_of(night: Night, game: Game, dish: Dish, flow: Flow) -> Glimpse? 
   Glimpse(night.book, pour(night, dish, game.dots[dish]), flow, not game.is_over)
 }
 
-pub fn answer(night: Night, game: Game) -> Shelf? {
+pub fn revealed_shelf(night: Night, game: Game) -> Shelf? {
   claim if game.is_over { result == night.shelf } else { result is none }
 
   if game.is_over { night.shelf } else { none }
@@ -60,7 +60,7 @@ pub proof fn only_the_dishes_tell(a: Night, b: Night, game: Game, landed: [Pane]
   }
 
   claim clues_found(a, game, landed) == clues_found(b, game, landed)
-  claim answer(a, game) == answer(b, game)
+  claim revealed_shelf(a, game) == revealed_shelf(b, game)
   claim every dish: Dish {
     match (glimpse_of(a, game, dish, flow), glimpse_of(b, game, dish, flow)) {
       (some(first), some(second)) => look_alike(first, second)

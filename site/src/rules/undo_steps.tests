@@ -4,13 +4,13 @@ import ./panes { Pane, pane_of }
 import ./substance { essences }
 
 fn play(edit game: Game, edit steps: UndoSteps, move: Move) {
-  before = game.draft()
+  before = game.snapshot()
   game.play(move)
-  steps.record(before, game.draft())
+  steps.record(before, game.snapshot())
 }
 
 fn press_undo(edit game: Game, edit steps: UndoSteps) {
-  if steps.undo(game) is some(draft) { game.play(:restore(draft)) }
+  if steps.undo(game) is some(snapshot) { game.play(:restore(snapshot)) }
 }
 
 test "there's no limit to how far back Undo goes" {
@@ -82,7 +82,7 @@ test "Undo leaves the game as if its action had never been taken, whatever was r
       if game != before { moves.push(move) }
     } else {
       game.play(move)
-      steps.catch_up(game.draft())
+      steps.catch_up(game.snapshot())
       if game != before { moves.push(move) }
       if game != before and move is not :release(_) { first_step = moves.size }
     }

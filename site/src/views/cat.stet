@@ -30,7 +30,7 @@ live guidance: Str = if session.is_running {
 
 pub view Advice() {
   <div class="speech">
-    <p role="status">{session.latest_hint() else @guidance}</p>
+    <p role="status">{session.standing_reply() else @guidance}</p>
     <div class="row">
       <p class="odds">{words.tell_odds(session.solutions.size)}</p>
       <button class="small" disabled={session.found.is_empty()} on.click={session.ask_cat()}>
