@@ -41,7 +41,7 @@ live landed_panes = Pane.all.filter(
 
 pub live found = sight.clues_found(@tonight, @current, @landed_panes)
 pub live revealed = sight.revealed_shelf(@tonight, @current)
-pub live solutions = clues.solutions(@tonight.book, @found)
+pub live ways = clues.ways_left(@tonight.book, @found)
 pub live is_running = @flows.any(flow => not flow.has_landed())
 
 // A reply of the cat's, with the game that it left and the clues that it went by. It's out of date
@@ -98,7 +98,7 @@ pub fn pencil_in(labels: Labels) {
 }
 
 pub fn ask_cat() {
-  reply = hints.reply(@solutions, @current.notes)
+  reply = hints.reply(@ways, @current.notes)
   sentence = words.tell_reply(reply, @current.notes)
   if reply is :hint(hint) { play(:take_hint(hint)) }
   @last_reply = SpokenReply { sentence, game: @current, found: @found }

@@ -46,12 +46,12 @@ pub fn tell_foretold_readings(look: Look, agreeing: Int, listed: Int) -> Text {
 
 // The most ways come first, and ties go alphabetically.
 pub fn in_listed_order(chances: [Chance]) -> List<Chance> {
-  chances.sorted_by(chance => (-chance.ways, describe(chance.look).lower_ascii()))
+  chances.sorted_by(chance => (-chance.way_count, describe(chance.look).lower_ascii()))
 }
 
-pub fn tell_odds(solution_count: Int) -> Text {
-  if solution_count == 1 { return "Only one way to label the shelf is left." }
-  "{solution_count.with_commas()} ways to label the shelf are left."
+pub fn tell_ways_left(way_count: Int) -> Text {
+  if way_count == 1 { return "Only one way to label the shelf is left." }
+  "{way_count.with_commas()} ways to label the shelf are left."
 }
 
 pub fn tell_outlook(outlook: Outlook) -> Text {

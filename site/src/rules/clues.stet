@@ -112,7 +112,7 @@ pub spec fn look_under(book: Book, dish: Dish, dots: Dots, labels: Labels) -> Lo
   channels[dish].run(book, top_row(labels, dots)).dish()
 }
 
-// From here to `is_solution` is what the search has to find. It shares no code with the search but
+// From here to `is_way_left` is what the search has to find. It shares no code with the search but
 // the cascade and `Notes.allows`, which have claims of their own.
 spec fn covers(labels: Labels, clue: Clue) -> Bool {
   every bottle: Bottle { not clue.dots.has(bottle) or labels[bottle] is not none }
@@ -148,7 +148,7 @@ spec fn is_reading(book: Book, clue: Clue, notes: Notes, labels: Labels) -> Bool
   }
 }
 
-spec fn is_solution(book: Book, clues: [Clue], labels: Labels) -> Bool {
+spec fn is_way_left(book: Book, clues: [Clue], labels: Labels) -> Bool {
   has_no_repeats(labels)
     and (every bottle: Bottle { labels[bottle] is not none })
     and every clue in clues { explains(book, labels, clue) }
@@ -162,9 +162,9 @@ pub fn Clue.readings(self, book: Book, notes: Notes) -> List<Labels> {
   search(book, [self], @bottles(), notes)
 }
 
-// Every way to label all eight bottles that explains every dish.
-pub fn solutions(book: Book, clues: [Clue]) -> List<Labels> {
-  claim every labels: Labels { result.has(labels) == is_solution(book, clues, labels) }
+// A way labels all eight bottles. Those that are left are the ones that explain every dish.
+pub fn ways_left(book: Book, clues: [Clue]) -> List<Labels> {
+  claim every labels: Labels { result.has(labels) == is_way_left(book, clues, labels) }
   claim result.all_distinct(labels => labels)
 
   // Taking the bottles a clue at a time lets each clue rule out labels as early as it can.
@@ -175,7 +175,7 @@ pub fn solutions(book: Book, clues: [Clue]) -> List<Labels> {
 pub proof fn only_the_dishes_rule_out_a_shelf(night: Night, clues: [Clue], labels: Labels) {
   require every bottle: Bottle { labels[bottle] == night.shelf.contents[bottle] }
 
-  claim solutions(night.book, clues).has(labels)
+  claim ways_left(night.book, clues).has(labels)
     == every clue in clues { observe(night, clue.dish, clue.dots) == clue }
 
   prove every b: Bottle {

@@ -5,19 +5,19 @@ import ./sample { sample_book }
 const red_pair = Clue { dish: 0, dots: [0, 1, none, none], look: Look { color: :red } }
 const blue_pair = Clue { dish: 5, dots: [0, 2, none, none], look: Look { color: :blue } }
 
-test "with no clues, every order of the essences is a solution" {
-  expect solutions(sample_book(), []).size == 40_320
+test "with no clues, every order of the essences is a way that is left" {
+  expect ways_left(sample_book(), []).size == 40_320
 }
 
 test "a red pair is either of two pairs, either way round" {
   readings = red_pair.readings(sample_book(), Notes())
   expect readings.map(labels => (labels[0], labels[1]))
     == [(:ash, :brine), (:brine, :ash), (:echo, :fable), (:fable, :echo)]
-  expect solutions(sample_book(), [red_pair]).size == 4 * 720
+  expect ways_left(sample_book(), [red_pair]).size == 4 * 720
 }
 
 test "two dishes that share a bottle can name three" {
-  found = solutions(sample_book(), [red_pair, blue_pair])
+  found = ways_left(sample_book(), [red_pair, blue_pair])
   expect found.size == 120
   expect found.all(labels => labels[..3] == [:ash, :brine, :cinder])
 }
@@ -52,10 +52,10 @@ test "the truth is never ruled out" (number: u16, all_dots: [Dots; 9]) {
 
 // The plain model of the search: every way to give these bottles different essences, with nothing
 // ruled out on the way.
-fn all_labelings(chosen: [Bottle]) -> List<Labels> {
+fn all_ways(chosen: [Bottle]) -> List<Labels> {
   bottle = chosen.first() else return [[none; bottle_count]]
   var all = List<Labels>()
-  for rest in all_labelings(chosen[1..]) {
+  for rest in all_ways(chosen[1..]) {
     for essence in essences {
       var labels = rest
       labels[bottle] = essence
@@ -99,12 +99,12 @@ test "a dish's readings are those that trying every one finds" (
   clue = observe(night, dish, dots) else return
   var notes = Notes()
   for (bottle, essence, mark) in marks { notes.set_mark(bottle, essence, mark) }
-  expected = all_labelings(bottles.filter(bottle => dots.has(bottle)))
+  expected = all_ways(bottles.filter(bottle => dots.has(bottle)))
     .filter(labels => would_give(night.book, labels, clue) and not clashes(notes, labels))
   expect is_reordering(clue.readings(night.book, notes), expected)
 }
 
-test "the solutions are those that trying every shelf finds" (number: u16, all_dots: [Dots?; 9]) {
+test "the ways left are those that trying every shelf finds" (number: u16, all_dots: [Dots?; 9]) {
   night = Night(number)
   var found = List<Clue>()
   for dish, dots in all_dots {
@@ -112,9 +112,9 @@ test "the solutions are those that trying every shelf finds" (number: u16, all_d
   }
 
   expected =
-    all_labelings(bottles).filter(labels => found.all(clue => would_give(night.book, labels, clue)))
+    all_ways(bottles).filter(labels => found.all(clue => would_give(night.book, labels, clue)))
   expect expected.has(truth(night))
-  expect is_reordering(solutions(night.book, found), expected)
+  expect is_reordering(ways_left(night.book, found), expected)
 }
 
 fn random_dots(dish: Dish, edit rng: random.Rng) -> Dots {
@@ -138,11 +138,11 @@ test "a player who plans each pane can be sure of every label after three" {
   night = Night(number)
   var rng = random.new(0), found = List<Clue>()
   for pane in panes.Pane.all {
-    possible = rng.sample(solutions(night.book, found), 60)
+    possible = rng.sample(ways_left(night.book, found), 60)
     plans = List.filled_by(12, _ => pane.dishes().map(dish => (dish, random_dots(dish, edit rng))))
     best = plans.max_by(plan => outcome_count(night.book, plan, possible)) else panic("it has 12")
     found.append(best.filter_map(((dish, dots)) => observe(night, dish, dots)))
   }
 
-  expect solutions(night.book, found) == [truth(night)]
+  expect ways_left(night.book, found) == [truth(night)]
 }

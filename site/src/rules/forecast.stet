@@ -2,7 +2,7 @@
 // label the shelf, and never from the shelf.
 import ./book { Book }
 import ./clues {
-  Clue, look_under, observe, only_the_dishes_rule_out_a_shelf, solutions, would_show,
+  Clue, look_under, observe, only_the_dishes_rule_out_a_shelf, ways_left, would_show,
 }
 import ./drop { Look }
 import ./game { Dots, Game }
@@ -105,7 +105,7 @@ fn look_number(seen: Look?) -> Int {
 }
 
 // One look that a dish could have, and how many of the ways that are left would give it.
-pub data Chance { look: Look, ways: Int }
+pub data Chance { look: Look, way_count: Int }
 
 pub fn has_forecast(game: Game, dish: Dish, way_count: Int) -> Bool {
   way_count > 1 and game.can_release(pane_of(dish)) and is_dotted(dish, game.dots[dish])
@@ -117,7 +117,7 @@ fn is_dotted(dish: Dish, dots: Dots) -> Bool {
 
 pub fn chances_of(book: Book, dish: Dish, dots: Dots, ways: [Labels]) -> List<Chance> {
   claim every chance in result {
-    0 < chance.ways == ways.count(labels => look_under(book, dish, dots, labels) == chance.look)
+    0 < chance.way_count == ways.count(way => look_under(book, dish, dots, way) == chance.look)
   }
 
   claim every labels in ways {
@@ -127,7 +127,7 @@ pub fn chances_of(book: Book, dish: Dish, dots: Dots, ways: [Labels]) -> List<Ch
   }
 
   claim result.all_distinct(chance => chance.look)
-  claim result.sum(chance => chance.ways)
+  claim result.sum(chance => chance.way_count)
     == ways.count(labels => look_under(book, dish, dots, labels) is not none)
 
   var counts = Map<Look, Int>()
@@ -143,7 +143,7 @@ pub fn chances_of(book: Book, dish: Dish, dots: Dots, ways: [Labels]) -> List<Ch
     if seen is some(look) { counts.increment(look) }
   }
 
-  counts.map((look, count) => Chance { look, ways: count })
+  counts.map((look, count) => Chance { look, way_count: count })
 }
 
 // The dish's look under each of the ways. Those that agree on its bottles share one cascade, so at
@@ -226,7 +226,7 @@ proof fn only_an_undotted_dish_is_dry(book: Book, dish: Dish, dots: Dots, labels
 
 // Once a dish has been found, each way that's left gives it just as the truth does.
 proof fn a_way_gives_the_dish(night: Night, found: [Clue], dish: Dish, dots: Dots, labels: Labels) {
-  require solutions(night.book, found).has(labels)
+  require ways_left(night.book, found).has(labels)
   require if observe(night, dish, dots) is some(clue) { found.has(clue) }
   claim look_under(night.book, dish, dots, labels)
     == look_under(night.book, dish, dots, truth_of(night))
@@ -247,10 +247,10 @@ pub proof fn a_forecast_comes_true(
 ) {
   require every clue in found { observe(night, clue.dish, clue.dots) == clue }
   require is_dotted(dish, dots)
-  require solutions(night.book, found) == ways
+  require ways_left(night.book, found) == ways
     and chances_of(night.book, dish, dots, ways) == chances
 
-  claim chances.sum(chance => chance.ways) == ways.size
+  claim chances.sum(chance => chance.way_count) == ways.size
   claim observe(night, dish, dots) is some(landed)
     and any chance in chances { chance.look == landed.look }
 
@@ -281,7 +281,7 @@ pub proof fn a_pane_keeps_to_its_outlook(
     if observe(night, dish, plan.dots[place]) is some(clue) { later.has(clue) }
   }
 
-  require solutions(night.book, found) == before and solutions(night.book, later) == after
+  require ways_left(night.book, found) == before and ways_left(night.book, later) == after
   require plan.outlook(night.book, before) == outlook
 
   claim match outlook {

@@ -1,6 +1,6 @@
 import random
 import ./channel { Row, most_grooves }
-import ./clues { Clue, observe, solutions }
+import ./clues { Clue, observe, ways_left }
 import ./drop { Drop }
 import ./night { Night, bottles }
 import ./panes { channels }
@@ -12,7 +12,7 @@ fn first_pair(dots: Dots) -> Plan { Plan { pane: :west, dots: [dots, no_dots, no
 
 test "an outlook is the first of its four lines that applies" {
   book = sample_book()
-  ways = solutions(book, [])
+  ways = ways_left(book, [])
   pair = first_pair([0, 1, none, none])
 
   // In the sample, 21 of the 28 pairs don't react.
@@ -69,8 +69,8 @@ fn expect_true_forecast(night: Night, game: Game, dish: Dish, ways: [Labels]) {
   chances = chances_of(night.book, dish, dots, ways)
   groups = ways.group_by(labels => plain_look(night.book, dish, dots, labels))
   expect chances.size == groups.size
-  expect chances.all(chance => groups.get(chance.look)?.size == chance.ways)
-  expect chances.sum(chance => chance.ways) == ways.size
+  expect chances.all(chance => groups.get(chance.look)?.size == chance.way_count)
+  expect chances.sum(chance => chance.way_count) == ways.size
   expect chances.any(chance => chance.look == landed.look)
 }
 
@@ -81,7 +81,7 @@ test "through a whole night, outlooks and forecasts are the plain model's, and c
   night = Night(number)
   var rng = random.new(seed), order = Pane.all.list(), game = Game(), found = List<Clue>()
   rng.shuffle(edit order)
-  var ways = solutions(night.book, found)
+  var ways = ways_left(night.book, found)
   for pane in order {
     dot_at_random(edit game, pane, edit rng)
     outlook = plan_for(game, pane).outlook(night.book, ways)
@@ -89,7 +89,7 @@ test "through a whole night, outlooks and forecasts are the plain model's, and c
     for dish in pane.dishes() { expect_true_forecast(night, game, dish, ways) }
 
     found.append(dishes_of(night, game, pane))
-    left = solutions(night.book, found)
+    left = ways_left(night.book, found)
     expect match outlook {
       :nothing_left | :settles => left.size == 1
       :tells_nothing => left.size == ways.size

@@ -1,4 +1,4 @@
-// The cat's hints. They come from the solutions that the dishes leave, and not from the shelf.
+// The cat's hints. They come from the ways that the dishes leave, and not from the shelf.
 import ./clues { Clue, observe, only_the_dishes_rule_out_a_shelf }
 import ./night { Bottle, Night, bottles }
 import ./notes { Labels, Notes }
@@ -19,8 +19,8 @@ pub fn essences_of(bottle: Bottle, listed: [Labels]) -> List<Essence> {
   essences.filter(essence => listed.any(labels => labels[bottle] == essence))
 }
 
-fn hint_about(bottle: Bottle, solutions: [Labels]) -> Hint {
-  Hint { bottle, possible: essences_of(bottle, solutions) }
+fn hint_about(bottle: Bottle, ways: [Labels]) -> Hint {
+  Hint { bottle, possible: essences_of(bottle, ways) }
 }
 
 // Whether the bottle's own label or crosses rule out all that it could hold.
@@ -35,8 +35,8 @@ fn Hint.adds_to(self, notes: Notes) -> Bool {
 }
 
 // Mistakes come first, and then whichever bottle is nearest to being named.
-fn most_useful(solutions: [Labels], notes: Notes) -> Bottle? {
-  all = bottles.map(bottle => hint_about(bottle, solutions))
+fn most_useful(ways: [Labels], notes: Notes) -> Bottle? {
+  all = bottles.map(bottle => hint_about(bottle, ways))
   if all.first_where(hint => hint.corrects(notes)) is some(hint) { return hint.bottle }
   all.filter(hint => hint.adds_to(notes)).min_by(hint => hint.possible.size)?.bottle
 }
@@ -49,8 +49,8 @@ fn agree(notes: Notes, labels: Labels) -> Bool {
 
 // Whether one of the ways that are left puts each label just where the notes do, and has nothing
 // that they cross out.
-spec fn could_be_right(notes: Notes, solutions: [Labels]) -> Bool {
-  any labels in solutions { bears_out(labels, notes) }
+spec fn could_be_right(notes: Notes, ways: [Labels]) -> Bool {
+  any labels in ways { bears_out(labels, notes) }
 }
 
 spec fn bears_out(labels: Labels, notes: Notes) -> Bool {
@@ -62,11 +62,11 @@ spec fn bears_out(labels: Labels, notes: Notes) -> Bool {
   }
 }
 
-pub fn reply(solutions: [Labels], notes: Notes) -> Reply {
+pub fn reply(ways: [Labels], notes: Notes) -> Reply {
   // A hint never rules out an essence that's still possible, and never offers one that isn't.
   claim if result is :hint(hint) {
     every essence in essences {
-      hint.possible.has(essence) == (any labels in solutions { labels[hint.bottle] == essence })
+      hint.possible.has(essence) == (any labels in ways { labels[hint.bottle] == essence })
     }
   }
 
@@ -74,24 +74,24 @@ pub fn reply(solutions: [Labels], notes: Notes) -> Reply {
   claim if result is not :hint(_) {
     every bottle in bottles {
       every essence in essences {
-        not notes.allows(bottle, essence) or any labels in solutions { labels[bottle] == essence }
+        not notes.allows(bottle, essence) or any labels in ways { labels[bottle] == essence }
       }
     }
   }
 
   // It never passes notes that can't be right, and never finds a clash in those that could be.
-  claim if result is :nothing_to_add { could_be_right(notes, solutions) }
-  claim if result is :clash { not could_be_right(notes, solutions) }
+  claim if result is :nothing_to_add { could_be_right(notes, ways) }
+  claim if result is :clash { not could_be_right(notes, ways) }
 
-  if most_useful(solutions, notes) is some(bottle) { return :hint(hint_about(bottle, solutions)) }
-  if solutions.any(labels => agree(notes, labels)) { :nothing_to_add } else { :clash }
+  if most_useful(ways, notes) is some(bottle) { return :hint(hint_about(bottle, ways)) }
+  if ways.any(labels => agree(notes, labels)) { :nothing_to_add } else { :clash }
 }
 
 // This is the harm that a bad hint would do. Whatever the notes say, the cat never rules out what a
 // bottle really holds.
 pub proof fn the_cat_never_lies(night: Night, found: [Clue], notes: Notes, hint: Hint) {
   require every clue in found { observe(night, clue.dish, clue.dots) == clue }
-  require reply(clues.solutions(night.book, found), notes) == Reply.hint(hint)
+  require reply(clues.ways_left(night.book, found), notes) == Reply.hint(hint)
 
   claim hint.possible.has(night.shelf.contents[hint.bottle])
 

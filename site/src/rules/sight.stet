@@ -1,7 +1,7 @@
 // All that the page is told about what's in the bottles. The shelf, `pour` and `observe` can't be
 // reached from outside this folder, and package.stet lets only the session call these functions.
 import ./channel { Groove, Row, Stage, stage_count }
-import ./clues { Clue, observe, pour, solutions }
+import ./clues { Clue, observe, pour, ways_left }
 import ./flow { Flow, Glimpse }
 import ./forecast { chances_of, plan_for }
 import ./game { Dots, Game }
@@ -81,8 +81,8 @@ pub proof fn forecasts_give_nothing_away(a: Night, b: Night, game: Game, landed:
       or observe(a, dish, game.dots[dish]) == observe(b, dish, game.dots[dish])
   }
 
-  spec first = solutions(a.book, clues_found(a, game, landed))
-  spec second = solutions(b.book, clues_found(b, game, landed))
+  spec first = ways_left(a.book, clues_found(a, game, landed))
+  spec second = ways_left(b.book, clues_found(b, game, landed))
   claim every pane: Pane {
     plan_for(game, pane).outlook(a.book, first) == plan_for(game, pane).outlook(b.book, second)
   }

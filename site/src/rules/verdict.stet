@@ -1,6 +1,6 @@
 // The master's judgment of a night's work.
 import ./book { Book }
-import ./clues { Clue, solutions }
+import ./clues { Clue, ways_left }
 import ./forecast { plan_for }
 import ./game { Game }
 import ./night { Bottle, Shelf, bottle_count, bottles }
@@ -57,7 +57,7 @@ pub fn was_foreseen(book: Book, game: Game, found: [Clue]) -> Bool {
   claim if game.release_order.is_empty() { not result }
   claim result == any turn, pane in game.release_order {
     earlier = found.filter(clue => is_earlier(game, pane_of(clue.dish), turn))
-    plan_for(game, pane).outlook(book, solutions(book, earlier)) == :settles
+    plan_for(game, pane).outlook(book, ways_left(book, earlier)) == :settles
   }
 
   for turn in 0..game.release_order.size {
@@ -77,22 +77,17 @@ fn is_earlier(game: Game, pane: Pane, turn: Int) -> Bool {
 
 fn was_sure(book: Book, game: Game, found: [Clue], turn: Int) -> Bool {
   earlier = found.filter(clue => is_earlier(game, pane_of(clue.dish), turn))
-  plan_for(game, game.release_order[turn]).outlook(book, solutions(book, earlier)) == :settles
+  plan_for(game, game.release_order[turn]).outlook(book, ways_left(book, earlier)) == :settles
 }
 
-// `solution_count` is how many labelings the dishes left possible.
-pub fn seals_earned(
-  shelf: Shelf,
-  game: Game,
-  solution_count: Int,
-  is_foreseen: Bool,
-) -> List<Seal> {
+// `way_count` is how many ways the dishes have left.
+pub fn seals_earned(shelf: Shelf, game: Game, way_count: Int, is_foreseen: Bool) -> List<Seal> {
   claim result.is_empty()
     == (any bottle in bottles { game.notes.labels[bottle] != shelf.contents[bottle] })
 
   spec is_right = every bottle in bottles { game.notes.labels[bottle] == shelf.contents[bottle] }
   claim result.has(:truth) == is_right
-  claim result.has(:proof) == (is_right and solution_count == 1)
+  claim result.has(:proof) == (is_right and way_count == 1)
   claim result.has(:wit) == (is_right and not game.was_helped)
   claim result.has(:thrift) == (result.has(:proof) and any pane: Pane { not game.is_spent(pane) })
   claim result.has(:foresight) == (result.has(:thrift) and is_foreseen)
@@ -102,9 +97,9 @@ pub fn seals_earned(
 
   if count_right(shelf, game) < bottle_count { return [] }
   var earned: List<Seal> = [:truth]
-  if solution_count == 1 { earned.push(:proof) }
+  if way_count == 1 { earned.push(:proof) }
   if not game.was_helped { earned.push(:wit) }
-  if solution_count == 1 and game.clean_panes() > 0 {
+  if way_count == 1 and game.clean_panes() > 0 {
     earned.push(:thrift)
     if is_foreseen { earned.push(:foresight) }
   }

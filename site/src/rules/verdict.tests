@@ -16,7 +16,7 @@ fn is_foreseen_after(dotted: [(Dish, List<Bottle>)], order: [Pane]) -> Bool {
 
   for pane in order { game.play(:release(pane)) }
 
-  expect solutions(night.book, found).size == 1
+  expect ways_left(night.book, found).size == 1
   was_foreseen(night.book, game, found)
 }
 

@@ -79,7 +79,7 @@ view Inlets(dish: Dish) {
 // An outlook is slow to work out, so it follows `plan`, and not the notes or the other panes.
 view Prospect(pane: Pane) {
   live plan = plan_for(session.current, pane)
-  live outlook = @plan.outlook(session.tonight.book, session.solutions)
+  live outlook = @plan.outlook(session.tonight.book, session.ways)
 
   <div class="prospect" aria-live="polite">
     if session.current.can_release(pane) { <p class="outlook">{words.tell_outlook(@outlook)}</p> }

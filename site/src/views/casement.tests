@@ -65,7 +65,7 @@ test "outlooks go by the dishes that have landed, and not by other dots or runni
   wait(3s)
   expect outlooks(tab) == ["", unsure, unsure]
   wait(3s)
-  expect tab.texts(css(".odds")) == ["2 ways to label the shelf are left."]
+  expect tab.texts(css(".ways-left")) == ["2 ways to label the shelf are left."]
   expect outlooks(tab) == ["", "Sure to settle it.", "Would tell you nothing."]
   release(tab, "middle")
   expect outlooks(tab) == ["", "", "Nothing left to learn."]

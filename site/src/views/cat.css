@@ -14,4 +14,4 @@
 
 .cat:hover .tail { rotate: 10deg; }
 .cat:hover .eyes { scale: 1 0.15; }
-.odds { flex: 1 1 14rem; color: var(--brass); }
+.ways-left { flex: 1 1 14rem; color: var(--brass); }

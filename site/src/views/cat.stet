@@ -12,15 +12,15 @@ live guidance: Str = if session.is_running {
   } else {
     "Eight bottles, no labels, and the master is back at dawn. Pick up a bottle, and dot it on the rings along the top of a pane."
   }
-} else if session.solutions.has(session.current.notes.labels) {
-  if session.solutions.size == 1 {
+} else if session.ways.has(session.current.notes.labels) {
+  if session.ways.size == 1 {
     "Your labels explain every dish, and no others could. Hand them in!"
   } else {
     "Your labels explain every dish, but so would some others."
   }
 } else if session.current.can_hand_in() {
   "Those labels can’t all be right. Examine a dish that clashes with your notes."
-} else if session.solutions.size == 1 {
+} else if session.ways.size == 1 {
   "The dishes now settle every label. Examine the one with the fewest readings, and work outward."
 } else if session.current.clean_panes() == 0 {
   "That was the last pane, and some doubt remains. Narrow it down, and then trust your nose."
@@ -32,7 +32,7 @@ pub view Advice() {
   <div class="speech">
     <p role="status">{session.standing_reply() else @guidance}</p>
     <div class="row">
-      <p class="odds">{words.tell_odds(session.solutions.size)}</p>
+      <p class="ways-left">{words.tell_ways_left(session.ways.size)}</p>
       <button class="small" disabled={session.found.is_empty()} on.click={session.ask_cat()}>
         "Ask for a hint"
       </button>

@@ -6,17 +6,17 @@ import ../helpers {
 
 with test_tabs
 
-test "the count of labelings falls when the drops land, and not before" {
+test "the count of ways falls when the drops land, and not before" {
   tab = open_game()
   dot(tab, 0, [1, 5])
   tab.click("Release the west pane")
   wait(2s)
-  expect tab.texts(css(".odds")) == ["40,320 ways to label the shelf are left."]
+  expect tab.texts(css(".ways-left")) == ["40,320 ways to label the shelf are left."]
   expect tab.is_disabled("Ask for a hint")
   wait(3s)
 
   // The pair has six readings, and the other six bottles can be in 720 orders.
-  expect tab.texts(css(".odds")) == ["4,320 ways to label the shelf are left."]
+  expect tab.texts(css(".ways-left")) == ["4,320 ways to label the shelf are left."]
 }
 
 test "a hint corrects a wrong label, and goes away once the notes change" {

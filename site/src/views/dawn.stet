@@ -8,9 +8,9 @@ import ../rules/verdict { Seal, count_right, rank, seals_earned, was_foreseen }
 import ../session
 import ./notice { Notice }
 
-live doubt: Str? = if not session.solutions.has(session.current.notes.labels) {
+live doubt: Str? = if not session.ways.has(session.current.notes.labels) {
   "Your labels can’t explain all of the dishes."
-} else if session.solutions.size > 1 and session.current.clean_panes() > 0 {
+} else if session.ways.size > 1 and session.current.clean_panes() > 0 {
   "Other labels would fit too, and you still have a clean pane."
 } else {
   none
@@ -82,7 +82,7 @@ pub view HandIn() {
 
 pub view Verdict(shelf: Shelf) {
   live is_foreseen = was_foreseen(session.tonight.book, session.current, session.found)
-  live seals = seals_earned(shelf, session.current, session.solutions.size, @is_foreseen)
+  live seals = seals_earned(shelf, session.current, session.ways.size, @is_foreseen)
   live right = count_right(shelf, session.current)
 
   <div class="speech">

@@ -15,7 +15,7 @@ fn prove_in_two_panes(tab: BrowserTab) {
   dot(tab, 5, [6, 7])
   tab.click("Release the west pane")
   release(tab, "middle")
-  expect tab.texts(css(".odds")) == ["Only one way to label the shelf is left."]
+  expect tab.texts(css(".ways-left")) == ["Only one way to label the shelf is left."]
 }
 
 test "a perfect night earns every seal, and dawn shows what the frost hid" {
@@ -172,7 +172,7 @@ test "the same two panes in the other order settle it by luck, and earn no Fores
   tab = open_game()
   dot(tab, 5, [6, 7])
   release(tab, "middle")
-  expect tab.texts(css(".odds")) == ["4,320 ways to label the shelf are left."]
+  expect tab.texts(css(".ways-left")) == ["4,320 ways to label the shelf are left."]
   dot_west_pane(tab)
   expect outlooks(tab) == ["At worst 17 ways left.", "", ""]
   release(tab, "west")

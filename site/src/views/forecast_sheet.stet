@@ -11,8 +11,7 @@ import ./examination { Study, study_of }
 
 pub view ForecastSheet(dish: Dish, on.close) {
   live dots = session.current.dots[dish]
-  live chances =
-    words.in_listed_order(chances_of(session.tonight.book, dish, @dots, session.solutions))
+  live chances = words.in_listed_order(chances_of(session.tonight.book, dish, @dots, session.ways))
   live look = choice_of(@chances.map(chance => chance.look))
   live clue = Clue { dish, dots: @dots, look: @look.chosen }
   live title = "Forecast for dish {numeral(dish)}"
@@ -42,7 +41,7 @@ view Looks(chances: List<Chance>, chosen: Look, on.choose: Look) {
             on.change={on.choose(chance.look)}
           />
           <span>"{words.describe(chance.look)} "</span>
-          <b>{chance.ways.with_commas()}</b>
+          <b>{chance.way_count.with_commas()}</b>
         </label>
       }
     </div>

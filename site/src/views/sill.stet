@@ -14,7 +14,7 @@ pub view Sill(pane: Pane) {
         <span class="numeral">{numeral(dish)}</span>
         if session.found.first_where(clue => clue.dish == dish) is some(clue) {
           <Caption clue={clue}/>
-        } else if has_forecast(session.current, dish, session.solutions.size) {
+        } else if has_forecast(session.current, dish, session.ways.size) {
           <ForecastButton dish={dish}/>
         }
       </li>
