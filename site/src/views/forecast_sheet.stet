@@ -7,7 +7,7 @@ import ../rules/panes { Dish, numeral }
 import ../session
 import ../words
 import ./choice { choice_of }
-import ./examination { Study, study_of }
+import ./study { Study, study_of }
 
 pub view ForecastSheet(dish: Dish, on.close) {
   live dots = session.current.dots[dish]
@@ -21,6 +21,7 @@ pub view ForecastSheet(dish: Dish, on.close) {
     <p class="caveat">"This dish is still dry. Here is how it could land, and looking is free."</p>
     <div class="sheet">
       <Looks chances={@chances} chosen={@look.chosen} on.choose={@look.choose(value)}/>
+      // The key gives each look a study of its own, so another look starts at its first reading.
       <IfItLanded key={@look.chosen} clue={@clue}/>
     </div>
     <footer><button on.click={on.close()}>"Close"</button></footer>
@@ -51,6 +52,8 @@ view Looks(chances: List<Chance>, chosen: Look, on.choose: Look) {
 view IfItLanded(clue: Clue) {
   live study = study_of(clue, session.current.notes)
 
+  // When only the dots change, `study` lasts, and keeps the pick for as long as it's listed. This
+  // key restarts just the table and the rehearsal, whose columns and drops follow the dots.
   <Study
     key={clue}
     study={@study}
