@@ -51,9 +51,11 @@ pub fn Game.new() -> Game {
 pub fn Game.is_spent(self, pane: Pane) -> Bool { @spent[Int(pane)] }
 pub fn Game.clean_panes(self) -> Int { @spent.count(is_spent => not is_spent) }
 
+pub fn Game.can_dot(self, pane: Pane) -> Bool { not @is_over and not @is_spent(pane) }
+
 // A pane with no dots can't be released, so it can't be wasted by a stray click.
 pub fn Game.can_release(self, pane: Pane) -> Bool {
-  not @is_over and not @is_spent(pane) and pane.dishes().any(dish => @dots[dish] != no_dots)
+  @can_dot(pane) and pane.dishes().any(dish => @dots[dish] != no_dots)
 }
 
 pub fn Game.can_hand_in(self) -> Bool { @notes.label_count() == bottle_count }

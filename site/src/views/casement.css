@@ -71,7 +71,7 @@ footer:empty { min-height: 0; }
 @media (width < 66rem) or (height < 30rem) {
   .window { display: grid; grid-template-columns: minmax(0, 1fr) auto; align-items: center; }
   .near-undo { position: sticky; inset-block: 0.4rem; display: grid; margin-inline: 0.25rem -0.35rem; }
-  .near-undo button { padding-inline: 0.2rem; font-size: 0.85rem; }
+  .near-undo :global(button) { padding-inline: 0.2rem; font-size: 0.85rem; }
 }
 
 /* A phone shows one pane, and enough of the next to invite a swipe. */

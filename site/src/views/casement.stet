@@ -1,5 +1,4 @@
 // The window, with its three panes.
-import ../moves
 import ../paint/glass { Glass }
 import ../paint/layout { course_of, dot_y, groove_spacing, pane_height, pane_width }
 import ../rules/forecast { plan_for }
@@ -8,17 +7,14 @@ import ../session
 import ../words
 import ./picture { Picture }
 import ./sill { Sill }
+import ./undo_button { UndoButton }
 
 pub view Casement() {
   <div class="window">
     <div class="casement">
       for pane in Pane.all { <PaneView pane={pane}/> }
     </div>
-    if not session.current.is_over {
-      <div class="near-undo">
-        <button disabled={not moves.can_undo} on.click={moves.undo()}>"Undo"</button>
-      </div>
-    }
+    if not session.current.is_over { <div class="near-undo"><UndoButton/></div> }
   </div>
 }
 
@@ -36,9 +32,7 @@ view PaneView(pane: Pane) {
       for dish in pane.dishes() { <Inlets dish={dish}/> }
     </div>
     <Sill pane={pane}/>
-    if not session.current.is_spent(pane) and not session.current.is_over {
-      <Prospect pane={pane}/>
-    }
+    if session.current.can_dot(pane) { <Prospect pane={pane}/> }
     <footer tabindex="-1"><PaneButtons pane={pane}/></footer>
   </section>
 }
@@ -65,7 +59,7 @@ view Inlets(dish: Dish) {
       class.dotted={dot is not none}
       id="inlet-{dish}-{groove}"
       aria-label="Groove {groove + 1} above dish {numeral(dish)}: {content}"
-      disabled={session.current.is_over or session.current.is_spent(pane_of(dish))}
+      disabled={not session.current.can_dot(pane_of(dish))}
       style.left="{100.0 * @course.dot_x(groove) / pane_width}%"
       style.top="{100.0 * dot_y / pane_height}%"
       on.click={session.touch_groove(dish, groove)}
@@ -89,7 +83,7 @@ view Prospect(pane: Pane) {
 view PaneButtons(pane: Pane) {
   live is_ready = session.current.can_release(pane)
 
-  if not session.current.is_spent(pane) and not session.current.is_over {
+  if session.current.can_dot(pane) {
     <button
       class="small"
       class.primary={@is_ready}

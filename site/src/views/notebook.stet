@@ -1,12 +1,12 @@
 // The apprentice's notes: a grid of bottles against essences.
 import icons { Icon }
-import ../moves
 import ../rules/night { Bottle, bottles }
 import ../rules/notes { Mark }
 import ../rules/substance { Essence, essences }
 import ../rules/verdict { Judgment, judge }
 import ../session
 import ./book_page { spotlight }
+import ./undo_button { UndoButton }
 
 // The mark that a click makes.
 var pencil = Mark.labeled
@@ -30,9 +30,7 @@ pub view Notebook() {
       >
         "Peel labels"
       </button>
-      <button class="ghost small" disabled={not moves.can_undo} on.click={moves.undo()}>
-        "Undo"
-      </button>
+      <UndoButton class="ghost small"/>
     </header>
     <div class="squares" on.pointerleave={spotlight(none)}>
       <span></span>
