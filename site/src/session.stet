@@ -1,6 +1,7 @@
 // The night that's being played.
 import ./address
 import ./chimes
+import ./motion
 import ./moves
 import ./rules/channel { Groove }
 import ./rules/clues { Clue }
@@ -35,6 +36,8 @@ pub var is_dragging = false
 
 var flows = [Flow.finished(); 3]
 
+live are_flows_finished = @flows.all(flow => flow.is_finished())
+
 live landed_panes = Pane.all.filter(
   pane => @current.is_spent(pane) and (@current.is_over or @flows[Int(pane)].has_landed())
 )
@@ -58,15 +61,14 @@ task leave_old_night {
 }
 
 task run_drops {
-  run while @flows.any(flow => not flow.is_finished())
+  run while not @are_flows_finished
 
-  var last_frame = await Window.next_frame()
-  loop {
-    now = await Window.next_frame()
-    for edit flow in @flows { advance(edit flow, ms_between(last_frame, now)) }
-
-    last_frame = now
-  }
+  await motion.run_frames(
+    () => @are_flows_finished,
+    ms => {
+      for edit flow in @flows { advance(edit flow, ms) }
+    },
+  )
 }
 
 // The notes fall as the drops do.
@@ -75,10 +77,6 @@ fn advance(edit flow: Flow, ms: Size) {
   flow.advance(ms, settings.speed)
   if flow.leg() == leg_before or flow.is_finished() { return }
   if flow.has_landed() { chimes.ring([0, 3, 5]) } else { chimes.ring([5 - flow.leg()]) }
-}
-
-pub fn ms_between(last_frame: F64, now: F64) -> Size {
-  (now - last_frame).round().to_int_clamped(0, 1000)
 }
 
 pub fn glimpses_of(pane: Pane) -> List<Glimpse> {

@@ -1,5 +1,6 @@
 // The canvases that show a pane.
 import browser
+import ../motion
 import ../paint/glass { Glass, paint_glass }
 import ../paint/layout { pane_height }
 import ../paint/pen { prepare }
@@ -12,7 +13,7 @@ pub view Picture(glass: Glass, glimpses: List<Glimpse>) {
     loop {
       now = await Window.next_frame()
       pen = prepare(canvas, glass.width) else return
-      is_still = Window.matches_media("(prefers-reduced-motion: reduce)")
+      is_still = motion.is_reduced()
       for i, glimpse in glimpses { paint_glimpse(pen, glass.courses[i], glimpse, now, is_still) }
     }
   }

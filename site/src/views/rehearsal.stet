@@ -1,4 +1,5 @@
 // A small clear pane, on which one cascade plays over and over with its substances named.
+import ../motion
 import ../paint/glass { Glass }
 import ../paint/layout { Course }
 import ../rules/channel { Cascade, stage_count }
@@ -23,15 +24,9 @@ pub view Rehearsal(cascade: Cascade) {
 
   task repeat {
     loop {
-      var last_frame = await Window.next_frame()
-      while not @flow.is_finished() {
-        now = await Window.next_frame()
-        @flow.advance(session.ms_between(last_frame, now), settings.speed)
-        last_frame = now
-      }
-
+      await motion.run_frames(() => @flow.is_finished(), ms => @flow.advance(ms, settings.speed))
       await sleep(1500ms)
-      if Window.matches_media("(prefers-reduced-motion: reduce)") { return }
+      if motion.is_reduced() { return }
       @flow = Flow()
     }
   }
