@@ -9,7 +9,8 @@ import ./session
 import ./views/book_page { BookPage }
 import ./views/casement { Casement }
 import ./views/cat { Advice, Cat }
-import ./views/dawn { OvertakenNotice, Verdict }
+import ./views/dawn { Verdict }
+import ./views/hand_in { OvertakenNotice }
 import ./views/masthead { Masthead }
 import ./views/notebook { Notebook }
 import ./views/notice { Notice }

@@ -59,6 +59,16 @@ pub fn release(tab: BrowserTab, pane: Str) {
   wait(6s)
 }
 
+// Leaves one way, with the east pane to spare.
+pub fn prove_in_two_panes(tab: BrowserTab) {
+  dot_west_pane(tab)
+  dot(tab, 3, [3, 8, 7])
+  dot(tab, 5, [6, 7])
+  tab.click("Release the west pane")
+  release(tab, "middle")
+  expect tab.texts(css(".ways-left")) == ["Only one way to label the shelf is left."]
+}
+
 // The color of a pane's drops at a point, which is in the picture's own units.
 pub fn drop_color(tab: BrowserTab, pane: Str, x: F64, y: F64) -> TestColor {
   canvas = css(".pane-{pane} canvas.drops")

@@ -2,7 +2,7 @@
 import ../rules/panes { Pane }
 import ../session
 import ../words
-import ./dawn { HandIn }
+import ./hand_in { HandIn }
 
 live guidance: Str = if session.is_running {
   "There they go. The frost hides what happens on the way, so watch the dishes."
