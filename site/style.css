@@ -60,51 +60,13 @@ dialog.paper::backdrop { background: #0a0608b3; }
 dialog.paper p { color: var(--ink); }
 .paper .primary { border-color: #6e2320; background: #6e2320; color: var(--parchment); }
 
-/* A forecast is on tracing paper, so that it isn't taken for a dish that has landed. */
-dialog.foretold { width: min(60rem, 100vw - 1rem); border: 2px dashed #27407e; background: #dde7f6; box-shadow: 0 4px 14px #0009; }
-
-/* It hangs from the top, so that the looks stay under the pointer as their readings change. */
-dialog.foretold { margin-block: 3dvh auto; }
-dialog.foretold h2 { color: #27407e; }
-
 /* A spread is a rehearsal with its explanation beside it. */
 .spread { display: grid; grid-template-columns: 15rem minmax(0, 1fr); gap: 1.25rem; align-items: start; }
 .spread > div { display: grid; grid-template-columns: 100%; gap: 0.7rem; line-height: 1.35; }
 .spread p { margin: 0; }
 
-.readings {
-  width: auto;
-  max-height: 17.5rem;
-  margin: 0;
-  border: 1px solid #33230f40;
-  border-radius: 4px;
-  background: #fffaeb;
-}
-
-/* A name is short, so four columns can share even a phone's width. */
-.readings table { width: 100% !important; min-width: 0 !important; table-layout: fixed; }
-.readings th, .readings td { min-width: 0; padding-inline: 0.5rem 0; }
-.readings td { height: auto; padding-block: 0.25rem; }
-.readings tr { --row-background: #fffaeb; }
-.readings tr:has([aria-current]) { --row-background: #f7d683; }
-
-.holdings { margin: 0; padding: 0; font-size: 0.95rem; line-height: 1.25; list-style: none; }
-.holdings li { margin: 0; }
-
 .bench { display: grid; grid-template: auto 1fr auto / 100%; }
 .hearth { display: grid; grid-template-columns: 5.8rem minmax(0, 1fr); gap: 0.6rem; align-items: end; margin-top: 0.6rem; }
-
-.speech {
-  display: grid;
-  gap: 0.4rem;
-  padding: 0.65rem 0.9rem;
-  border: 1px solid #e9c47640;
-  border-radius: 2px 14px 14px;
-  background: #120b08b3;
-}
-
-.speech p { margin: 0; line-height: 1.3; }
-.speech [role="status"] { min-height: 2.6em; font-size: 1.08rem; font-style: italic; }
 
 @media (width < 66rem) {
   main { grid-template-columns: 100%; gap: 1rem; }
@@ -117,10 +79,8 @@ dialog.foretold h2 { color: #27407e; }
   .workshop > header { justify-content: space-between; column-gap: 0.25rem; }
   h1 { min-width: 55%; font-size: 1.35rem; }
   .hearth { grid-template-columns: 3.2rem minmax(0, 1fr); gap: 0.3rem; align-items: start; }
-  .speech [role="status"] { font-size: 1rem; }
   .spread { grid-template-columns: 100%; gap: 0.8rem; }
   .spread > figure { width: min(10rem, 18dvh); justify-self: center; }
-  .readings { max-height: 11rem; }
 
   /* A long dialog scrolls under its buttons. */
   dialog.paper footer { position: sticky; bottom: -1rem; z-index: 5; margin: 0.5rem -1.25rem -1rem; padding: 0.5rem 1.25rem; border-top: 1px solid #33230f40; background: inherit; }

@@ -28,8 +28,11 @@ live guidance: Str = if session.is_running {
   "Click a dish to see what could have made it. Then plan a pane that tells those readings apart."
 }
 
+// The bubble beside the cat, which holds its advice by night and the verdict at dawn.
+pub view Speech(children: view()) { <div class="speech">children()</div> }
+
 pub view Advice() {
-  <div class="speech">
+  <Speech>
     <p role="status">{session.standing_reply() else @guidance}</p>
     <div class="row">
       <p class="ways-left">{words.tell_ways_left(session.ways.size)}</p>
@@ -38,7 +41,7 @@ pub view Advice() {
       </button>
       <HandIn/>
     </div>
-  </div>
+  </Speech>
 }
 
 pub view Cat() {

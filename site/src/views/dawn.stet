@@ -4,13 +4,14 @@ import ../address
 import ../rules/night { Shelf, bottle_count }
 import ../rules/verdict { Seal, count_right, rank, seals_earned, was_foreseen }
 import ../session
+import ./cat { Speech }
 
 pub view Verdict(shelf: Shelf) {
   live is_foreseen = was_foreseen(session.tonight.book, session.current, session.found)
   live seals = seals_earned(shelf, session.current, session.ways.size, @is_foreseen)
   live right = count_right(shelf, session.current)
 
-  <div class="speech">
+  <Speech>
     <div class="row">
       <h2 id="verdict" tabindex="-1">"{@right} of {bottle_count} right: {rank(@seals.size)}"</h2>
       <button class="small" on.click={session.replay()}>"Watch again"</button>
@@ -21,7 +22,7 @@ pub view Verdict(shelf: Shelf) {
     <ul class="seals">
       for seal in Seal.all { <SealView seal={seal} is_earned={@seals.has(seal)}/> }
     </ul>
-  </div>
+  </Speech>
 }
 
 view SealView(seal: Seal, is_earned: Bool) {

@@ -1,3 +1,10 @@
+/* A forecast is on tracing paper, so that it isn't taken for a dish that has landed. */
+dialog.foretold { width: min(60rem, 100vw - 1rem); border: 2px dashed #27407e; background: #dde7f6; box-shadow: 0 4px 14px #0009; }
+
+/* It hangs from the top, so that the looks stay under the pointer as their readings change. */
+dialog.foretold { margin-block: 3dvh auto; }
+dialog.foretold h2 { color: #27407e; }
+
 .sheet { display: grid; grid-template-columns: 15rem minmax(0, 1fr); gap: 1.25rem; align-items: start; }
 .caveat { margin: -0.5rem 0 0.8rem; font-style: italic; }
 #looks-heading { margin: 0 0 0.3rem; font-size: 0.9rem; }
